@@ -1,0 +1,14 @@
+# Notes
+
+## Open questions about the spec
+- **How do a situation's features combine with an option's?** The spec doesn't say. A linear model of the two side by side would rank the options the same way in every situation, so the model has a weight for every pair of a situation's feature and an option's, as well as for each one alone.
+- **What does scoring do with a decision that has no reward?** Leaving it out silently would skew the score for a user who only reports successes. So scoring is refused unless the caller says to skip such decisions, or what to count them as.
+- **What is the score of a policy that never agrees with a logged choice?** Reweighting gives 0 with no error, which says nothing about the policy. So that is refused too, though the spec names only one refusal.
+
+## Rules that must always hold
+1. Only an option that I said was eligible is ever chosen.
+2. The probabilities in the log are exact fractions that sum to one, and are the ones that the choice was really drawn with.
+3. No decision is learned from twice, however often or late I report it.
+4. I never get a score for a policy that picks an option to which the log gave no chance.
+5. A call that's refused changes nothing, so one bad number can't spoil what has been learned.
+6. The estimates are those of a regularized linear fit to the rewards that I reported, and the highest optimistic estimate is the one that's favored.
