@@ -1,0 +1,111 @@
+// Exact probabilities for a list of options. Each option holds a whole number of tickets, and one
+// ticket is drawn, so nothing is ever rounded.
+import random
+import ./probability { Probability }
+
+pub type Lottery { pub readonly tickets: List<Int>, pub readonly total: Int }
+  claim every count in @tickets { count >= 0 }
+  // The probabilities sum to one.
+  claim @total > 0 and @tickets.sum() == @total
+
+// Gives each option a chance in proportion to its tickets. Returns none if a count is negative, or
+// if their total is 0 or doesn't fit in an Int.
+pub fn Lottery.of(take tickets: List<Int>) -> Lottery? {
+  claim (result is not none)
+    == ((old tickets).all(count => count >= 0) and 0 < (old tickets).sum() <= Int.max_value())
+  claim if result is some(lottery) { lottery.tickets == old tickets }
+
+  if tickets.any(count => count < 0) { return none }
+  var total = 0
+  for at, count in tickets {
+    invariant total == tickets[..at].sum()
+
+    total = try total.checked_add(count)
+  }
+
+  if total == 0 { return none }
+  Lottery { tickets, total }
+}
+
+// Gives each of `size` options the same chance.
+pub fn Lottery.even(size: Size) -> Lottery {
+  require size > 0
+  claim result.total == size and result.tickets.size == size
+  claim every count in result.tickets { count == 1 }
+
+  Lottery { tickets: List.filled(size, 1), total: size }
+}
+
+// Shares `exploration` evenly among all the options, and the rest evenly among the favored ones.
+// Returns none if the common denominator doesn't fit in an Int.
+internal fn Lottery.favoring(is_favored: [Bool], exploration: Probability) -> Lottery? {
+  require is_favored.has(true)
+  spec size = is_favored.size
+  spec favored = is_favored.count(flag => flag)
+
+  claim (result is none) == (exploration.denominator * size * favored > Int.max_value())
+  claim if result is some(lottery) {
+    lottery.tickets.size == size
+      and lottery.total == exploration.denominator * size * favored
+      and every at, count in lottery.tickets {
+        count
+          == exploration.numerator * favored
+            + if is_favored[at] {
+              (exploration.denominator - exploration.numerator) * size
+            } else {
+              0
+            }
+      }
+  }
+
+  // Exploration leaves no option without a chance, however the counts divide.
+  claim if result is some(lottery) and exploration.numerator > 0 {
+    every count in lottery.tickets { count > 0 }
+  }
+
+  favorites = is_favored.count(flag => flag)
+  total = try (try exploration.denominator.checked_mul(is_favored.size)).checked_mul(favorites)
+  base = exploration.numerator * favorites
+  bonus = (exploration.denominator - exploration.numerator) * is_favored.size
+  var tickets = List<Int>()
+  for at, flag in is_favored {
+    invariant tickets.sum() == base * at + bonus * is_favored[..at].count(each => each)
+
+    tickets.push(if flag { base + bonus } else { base })
+  }
+
+  Lottery { tickets, total }
+}
+
+// Returns the probability of the option at this position.
+pub fn Lottery.probability(self, at: Int) -> Probability {
+  require 0 <= at < @tickets.size
+  claim result.numerator * @total == @tickets[at] * result.denominator
+
+  Probability(@tickets[at], @total)
+}
+
+// Draws one ticket, and returns the position of the option that holds it.
+internal fn Lottery.draw(self, edit rng: random.Rng) -> Int {
+  claim 0 <= result < @tickets.size and @tickets[result] > 0
+
+  @holder(rng.below(@total))
+}
+
+// The tickets are numbered from 0, through each option in turn.
+fn Lottery.holder(self, ticket: Int) -> Int {
+  require 0 <= ticket < @total
+  claim 0 <= result < @tickets.size
+  claim @tickets[..result].sum() <= ticket < @tickets[..result].sum() + @tickets[result]
+
+  var at = 0, left = ticket
+  while left >= @tickets[at] {
+    invariant 0 <= at < @tickets.size and left >= 0 and left == ticket - @tickets[..at].sum()
+    decreases @tickets.size - at
+
+    left -= @tickets[at]
+    at += 1
+  }
+
+  at
+}
