@@ -4,9 +4,118 @@
 pub module
 
 import ./lottery
+import ./model { Model }
 import ./probability
+import ./request
 
 must only panic explicitly
 
+pub type Estimate = model.Estimate
+pub type FeatureCount = model.FeatureCount
 pub type Lottery = lottery.Lottery
+pub type Option = request.Option
 pub type Probability = probability.Probability
+pub type RequestError = request.RequestError
+
+pub type Regularization = F64 where it > 0.0 and it.is_finite()
+pub type Optimism = F64 where it >= 0.0 and it.is_finite()
+
+pub data Settings {
+  // How many features describe a situation, and how many an option.
+  situation_size: FeatureCount,
+  option_size: FeatureCount,
+  // How strongly the fit's weights are pulled toward 0.
+  regularization: Regularization = 1.0,
+  // An option's optimistic estimate is its expected reward plus this many times its uncertainty.
+  optimism: Optimism = 1.0,
+  // The probability that's shared evenly among all the eligible options.
+  exploration: Probability = Probability(1, 20),
+}
+
+pub type Bandit { pub readonly settings: Settings, model: Model }
+  claim @model.situation_size == @settings.situation_size
+  claim @model.option_size == @settings.option_size
+
+pub fn Bandit.new(settings: Settings) -> Bandit {
+  Bandit {
+    settings,
+    model: Model(settings.situation_size, settings.option_size, settings.regularization),
+  }
+}
+
+// Returns the features of option number `at` of `size`, for options that have nothing but a name to
+// tell them apart. They also suit a situation that's one of a few kinds.
+pub fn one_hot(at: Int, size: Size) -> List<F64> {
+  require 0 <= at < size
+
+  List.filled_by(size, other => if other == at { 1.0 } else { 0.0 })
+}
+
+// Returns what the bandit now believes about each option, in the same order.
+pub fn Bandit.estimates(self, situation: [F64], options: [Option]) -> List<Estimate>
+    fails RequestError {
+  claim if succeeds { result.size == options.size > 0 }
+
+  @check_request(situation, options)
+  outlook = @model.outlook(situation)
+  estimates = options.map(option => outlook.estimate(option.features))
+  if not estimates.all(estimate => @optimistic(estimate).is_finite()) { fail RequestError.overflow }
+  estimates
+}
+
+// Returns the probabilities with which the bandit would now choose among these options.
+pub fn Bandit.lottery(self, situation: [F64], options: [Option]) -> Lottery fails RequestError {
+  claim if succeeds { result.tickets.size == options.size }
+  claim if succeeds and @settings.exploration.numerator > 0 {
+    every count in result.tickets { count > 0 }
+  }
+
+  hopes = @estimates(situation, options).map(estimate => @optimistic(estimate))
+  Lottery.favoring(are_highest(hopes), @settings.exploration)
+    else fail RequestError.too_many_tickets
+}
+
+fn Bandit.optimistic(self, estimate: Estimate) -> F64 {
+  estimate.expected + @settings.optimism * estimate.uncertainty
+}
+
+fn are_highest(values: [F64]) -> List<Bool> {
+  require values.size > 0
+  claim result.size == values.size and result.has(true)
+  claim if values.all(value => value.is_finite()) {
+    every at, flag in result { flag == values.all(value => value <= values[at]) }
+  }
+
+  var best = 0
+  for at, value in values {
+    invariant 0 <= best < values.size
+    invariant every seen in values[..at] { not (seen > values[best]) }
+
+    if value > values[best] { best = at }
+  }
+
+  highest = values[best]
+  flags = values.map(value => not (value < highest))
+  prove flags[best]
+  flags
+}
+
+fn Bandit.check_request(self, situation: [F64], options: [Option]) {
+  claim if succeeds {
+    situation.size == @settings.situation_size
+      and options.size > 0
+      and every option in options { option.features.size == @settings.option_size }
+  }
+
+  if situation.size != @settings.situation_size {
+    fail RequestError.wrong_situation_size(@settings.situation_size, situation.size)
+  }
+
+  if options.is_empty() { fail RequestError.no_options }
+  if options.first_where(option => option.features.size != @settings.option_size) is some(odd) {
+    fail RequestError.wrong_option_size(odd.name, @settings.option_size, odd.features.size)
+  }
+
+  if request.repeated_name(options) is some(name) { fail RequestError.repeated_name(name) }
+  request.check_scale(situation, options, @settings.regularization)
+}

@@ -9,6 +9,9 @@
 // itself would cost the same, but rounding can then make a variance negative.
 import math
 
+// Memory runs out long before this limit, where the model would take a petabyte.
+pub type FeatureCount = Int where 0 <= it < 1 << 24
+
 pub data Estimate {
   // The reward that the fit predicts.
   expected: F64,
@@ -18,8 +21,8 @@ pub data Estimate {
 }
 
 pub type Model {
-  pub readonly situation_size: Size,
-  pub readonly option_size: Size,
+  pub readonly situation_size: FeatureCount,
+  pub readonly option_size: FeatureCount,
   // How many rewards it has learned from.
   pub readonly observations: Int,
   // There's a block for each of [1, option…], with a weight for each of [1, situation…].
@@ -30,7 +33,11 @@ pub type Model {
   claim @weights.size == (@situation_size + 1) * (@option_size + 1) and @root.size == @weights.size
   claim every at, row in @root { row.size == at + 1 }
 
-pub fn Model.new(situation_size: Size, option_size: Size, regularization: F64) -> Model {
+pub fn Model.new(
+  situation_size: FeatureCount,
+  option_size: FeatureCount,
+  regularization: F64,
+) -> Model {
   claim result.situation_size == situation_size and result.option_size == option_size
   claim result.observations == 0
 
@@ -48,13 +55,21 @@ pub fn Model.new(situation_size: Size, option_size: Size, regularization: F64) -
 // The model with a situation filled in, which leaves a function of the option alone. The work that
 // grows with the square of the model's size is then done once, however many options there are.
 pub type Outlook { weights: List<F64>, columns: List<List<F64>> }
+  claim @weights.size == @columns.size > 0
+  claim every column in @columns { column.size <= @columns[0].size }
+
+pub spec fn Outlook.option_size(self) -> Int { @weights.size - 1 }
 
 pub fn Model.outlook(self, situation: [F64]) -> Outlook {
   require situation.size == @situation_size
+  claim result.option_size() == @option_size
 
   factors = with_constant(situation)
   var weights = List<F64>(), columns = List<List<F64>>()
-  for block in 0..=@option_size {
+  for block in 0..@option_size + 1 {
+    invariant weights.size == block and columns.size == block
+    invariant every at, column in columns { column.size == @root.size - at * factors.size }
+
     start = block * factors.size
     weights.push(dot_overlap(@weights[start..], factors))
 
@@ -66,6 +81,8 @@ pub fn Model.outlook(self, situation: [F64]) -> Outlook {
 }
 
 pub fn Outlook.estimate(self, option: [F64]) -> Estimate {
+  proved require option.size == @option_size()
+
   var expected = @weights[0], spread = copy @columns[0]
   for at, feature in option {
     if feature == 0.0 { continue }  // Most of a one-hot option's features are 0.
@@ -83,8 +100,7 @@ pub fn Model.learn(edit self, situation: [F64], option: [F64], reward: F64) -> B
   claim @situation_size == old @situation_size and @option_size == old @option_size
   claim if result { @observations == old @observations + 1 } else { identical(self, old self) }
 
-  factors = with_constant(situation)
-  terms = with_constant(option).flat_map(feature => factors.map(factor => feature * factor))
+  terms = products(with_constant(option), with_constant(situation))
   spread = @root.map(row => dot_overlap(row, terms))
   variance = 1.0 + math.dot(spread, spread)
   step = (reward - math.dot(@weights, terms)) / variance
@@ -103,6 +119,7 @@ pub fn Model.learn(edit self, situation: [F64], option: [F64], reward: F64) -> B
 // angle that clears its item of the spread. Rotations keep lengths, so R can't overflow.
 fn shrink(edit root: [List<F64>], spread: [F64]) {
   require spread.size == root.size
+  proved require every at, row in root { row.size == at + 1 }
   claim every at, row in root { row.size == (old root)[at].size }
 
   var carried = List.filled(root.size, 0.0), length = 1.0
@@ -131,6 +148,19 @@ simd fn add_scaled(edit sums: [F64], scale: F64, xs: [F64]) {
 inline fn dot_overlap(xs: [F64], ys: [F64]) -> F64 {
   size = min(xs.size, ys.size)
   math.dot(xs[..size], ys[..size])
+}
+
+fn products(xs: [F64], ys: [F64]) -> List<F64> {
+  claim result.size == xs.size * ys.size
+
+  var all = List<F64>()
+  for at, x in xs {
+    invariant all.size == at * ys.size
+
+    for y in ys { all.push(x * y) }
+  }
+
+  all
 }
 
 fn with_constant(features: [F64]) -> List<F64> { [1.0] + features }

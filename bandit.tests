@@ -1,0 +1,51 @@
+fn option(name: Str, features: [F64]) -> Option { Option { name, features: copy features } }
+
+fn pair() -> List<Option> { [option("a", one_hot(0, 2)), option("b", one_hot(1, 2))] }
+
+const small = Settings { situation_size: 1, option_size: 2 }
+
+fn chances(lottery: Lottery) -> Text {
+  List.filled_by(lottery.tickets.size, at => "{lottery.probability(at)}").join(" ")
+}
+
+expect one_hot(1, 3) == [0.0, 1.0, 0.0]
+
+test "options that tie share the favorite's probability" {
+  expect chances(Bandit(small).lottery([0.5], pair())) == "1/2 1/2"
+}
+
+test "with nothing learned, the option that's least certain is favored" {
+  options = [option("near", [1.0, 0.0]), option("far", [0.0, -3.0]), option("zero", [0.0, 0.0])]
+  expect chances(Bandit(small).lottery([0.5], options)) == "1/60 29/30 1/60"
+  expect chances(Bandit(Settings { ..small, optimism: 0.0 }).lottery([0.5], options))
+    == "1/3 1/3 1/3"
+}
+
+test "a request that makes no sense is refused, with the reason" {
+  bandit = Bandit(small)
+  expect bandit.lottery([1.0], []) fails :no_options
+  expect bandit.lottery([], pair()) fails :wrong_situation_size(1, 0)
+  expect bandit.lottery([1.0], pair() + [option("c", [1.0])]) fails :wrong_option_size("c", 2, 1)
+  expect bandit.lottery([1.0], pair() + [option("a", [1.0, 1.0])]) fails :repeated_name("a")
+
+  bad = each(F64.nan(), F64.infinity(), -F64.infinity())
+  expect bandit.lottery([bad], pair()) fails :not_finite
+  expect bandit.lottery([1.0], pair() + [option("c", [0.0, bad])]) fails :not_finite
+}
+
+test "features that would swamp the fit with rounding are refused" {
+  bandit = Bandit(small)
+  _ = bandit.lottery([1e12], pair())
+  expect bandit.lottery([-2e12], pair()) fails :too_large
+  expect bandit.lottery([2e6], [option("a", [0.0, 1e6])]) fails :too_large
+  _ = Bandit(Settings { ..small, regularization: 4.0 }).lottery([-2e12], pair())
+}
+
+test "settings that overflow are refused and not rounded" {
+  expect Bandit(Settings { ..small, optimism: F64.max_value() })
+    .lottery([1.0], pair()) fails :overflow
+  exploration = Probability(1, Int.max_value())
+  expect Bandit(Settings { ..small, exploration }).lottery([1.0], pair()) fails :too_many_tickets
+}
+
+expect "{RequestError.wrong_option_size("c", 2, 1)}" == "option c has 1 feature, and needs 2"
