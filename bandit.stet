@@ -3,6 +3,8 @@
 
 pub module
 
+import random
+import ./decision
 import ./lottery
 import ./model { Model }
 import ./probability
@@ -10,6 +12,7 @@ import ./request
 
 must only panic explicitly
 
+pub type Decision = decision.Decision
 pub type Estimate = model.Estimate
 pub type FeatureCount = model.FeatureCount
 pub type Lottery = lottery.Lottery
@@ -32,13 +35,33 @@ pub data Settings {
   exploration: Probability = Probability(1, 20),
 }
 
-pub type Bandit { pub readonly settings: Settings, model: Model }
+pub data Choice {
+  // Identifies the decision. Each bandit counts from 0.
+  id: Int,
+  // The chosen option's name, and its position among those that were offered.
+  name: Text,
+  position: Int,
+  // The probability with which it was chosen.
+  probability: Probability,
+}
+
+pub type Bandit {
+  pub readonly settings: Settings,
+  // The decisions, oldest first.
+  pub readonly log: List<Decision>,
+  model: Model,
+  rng: random.Rng,
+}
+  claim every at, entry in @log { entry.id == at }
   claim @model.situation_size == @settings.situation_size
   claim @model.option_size == @settings.option_size
 
-pub fn Bandit.new(settings: Settings) -> Bandit {
+// The same seed and the same calls give the same choices.
+pub fn Bandit.new(settings: Settings, seed: i128) -> Bandit {
   Bandit {
     settings,
+    log: [],
+    rng: random.new(seed),
     model: Model(settings.situation_size, settings.option_size, settings.regularization),
   }
 }
@@ -49,6 +72,46 @@ pub fn one_hot(at: Int, size: Size) -> List<F64> {
   require 0 <= at < size
 
   List.filled_by(size, other => if other == at { 1.0 } else { 0.0 })
+}
+
+// Chooses one of the options, which are those that are eligible now, and logs the decision.
+pub fn Bandit.choose(edit self, situation: [F64], options: [Option]) -> Choice fails RequestError {
+  // Only an eligible option is chosen.
+  claim if succeeds {
+    0 <= result.position < options.size and result.name == options[result.position].name
+  }
+
+  // The log gains a true record of the decision, under an id of its own.
+  claim if succeeds {
+    result.id == old @log.size
+      and @log.size == old @log.size + 1
+      and identical(@log[..old @log.size], old @log)
+      and @log.last() is some(entry)
+      and entry.id == result.id
+      and identical(entry.situation, situation)
+      and identical(entry.options, options)
+      and entry.chosen == result.position
+      and entry.probability() == result.probability
+  }
+
+  // The lottery that's logged is the one that was drawn.
+  claim before Decision.new(_, _, _, logged, chosen) { Lottery.draw(logged, _) returned chosen }
+
+  claim identical(@model, old @model)
+  claim if fails { identical(self, old self) }
+
+  odds = @lottery(situation, options)
+  position = odds.draw(edit @rng)
+  entry = Decision(@log.size, situation, options, odds, position)
+  choice = Choice {
+    id: entry.id,
+    name: entry.option().name,
+    position,
+    probability: entry.probability(),
+  }
+
+  @log.push(entry)
+  choice
 }
 
 // Returns what the bandit now believes about each option, in the same order.

@@ -11,18 +11,18 @@ fn chances(lottery: Lottery) -> Text {
 expect one_hot(1, 3) == [0.0, 1.0, 0.0]
 
 test "options that tie share the favorite's probability" {
-  expect chances(Bandit(small).lottery([0.5], pair())) == "1/2 1/2"
+  expect chances(Bandit(small, 1).lottery([0.5], pair())) == "1/2 1/2"
 }
 
 test "with nothing learned, the option that's least certain is favored" {
   options = [option("near", [1.0, 0.0]), option("far", [0.0, -3.0]), option("zero", [0.0, 0.0])]
-  expect chances(Bandit(small).lottery([0.5], options)) == "1/60 29/30 1/60"
-  expect chances(Bandit(Settings { ..small, optimism: 0.0 }).lottery([0.5], options))
+  expect chances(Bandit(small, 1).lottery([0.5], options)) == "1/60 29/30 1/60"
+  expect chances(Bandit(Settings { ..small, optimism: 0.0 }, 1).lottery([0.5], options))
     == "1/3 1/3 1/3"
 }
 
 test "a request that makes no sense is refused, with the reason" {
-  bandit = Bandit(small)
+  bandit = Bandit(small, 1)
   expect bandit.lottery([1.0], []) fails :no_options
   expect bandit.lottery([], pair()) fails :wrong_situation_size(1, 0)
   expect bandit.lottery([1.0], pair() + [option("c", [1.0])]) fails :wrong_option_size("c", 2, 1)
@@ -34,18 +34,49 @@ test "a request that makes no sense is refused, with the reason" {
 }
 
 test "features that would swamp the fit with rounding are refused" {
-  bandit = Bandit(small)
+  bandit = Bandit(small, 1)
   _ = bandit.lottery([1e12], pair())
   expect bandit.lottery([-2e12], pair()) fails :too_large
   expect bandit.lottery([2e6], [option("a", [0.0, 1e6])]) fails :too_large
-  _ = Bandit(Settings { ..small, regularization: 4.0 }).lottery([-2e12], pair())
+  _ = Bandit(Settings { ..small, regularization: 4.0 }, 1).lottery([-2e12], pair())
 }
 
 test "settings that overflow are refused and not rounded" {
-  expect Bandit(Settings { ..small, optimism: F64.max_value() })
+  expect Bandit(Settings { ..small, optimism: F64.max_value() }, 1)
     .lottery([1.0], pair()) fails :overflow
   exploration = Probability(1, Int.max_value())
-  expect Bandit(Settings { ..small, exploration }).lottery([1.0], pair()) fails :too_many_tickets
+  expect Bandit(Settings { ..small, exploration }, 1).lottery([1.0], pair()) fails :too_many_tickets
 }
 
 expect "{RequestError.wrong_option_size("c", 2, 1)}" == "option c has 1 feature, and needs 2"
+
+test "a choice is logged with every option's probability" {
+  var bandit = Bandit(small, 1)
+  options = [option("near", [1.0, 0.0]), option("far", [0.0, 3.0])]
+  choice = bandit.choose([0.5], options)
+  expect choice == Choice { id: 0, name: "far", position: 1, probability: Probability(39, 40) }
+
+  entry = bandit.log[0]
+  expect entry.situation == [0.5] and entry.options == options and entry.option().name == "far"
+  expect chances(entry.lottery) == "1/40 39/40"
+  expect bandit.choose([0.5], options[..1])
+    == Choice { id: 1, name: "near", position: 0, probability: Probability(1, 1) }
+}
+
+fn positions(seed: Int, exploration: Probability, count: Size) -> List<Int> {
+  var bandit = Bandit(Settings { ..small, exploration }, seed)
+  options = [option("near", [1.0, 0.0]), option("far", [0.0, 3.0])]
+  List.filled_by(count, _ => bandit.choose([0.5], options).position)
+}
+
+test "it explores as often as its settings say" {
+  // The other option's probability is 1/10, and 76 is four standard deviations.
+  expect (positions(1, Probability(1, 5), 4000).count(at => at == 0) - 400).abs() < 76
+  expect not positions(1, Probability(0, 1), 200).has(0)
+}
+
+test "the seed decides the choices" {
+  always = Probability(1, 1)
+  expect positions(1, always, 64) == positions(1, always, 64)
+  expect positions(1, always, 64) != positions(2, always, 64)
+}

@@ -1,0 +1,37 @@
+// One record of the log.
+import ./lottery { Lottery }
+import ./probability { Probability }
+import ./request { Option }
+
+pub type Decision {
+  pub readonly id: Int,
+  pub readonly situation: List<F64>,
+  // The options that were eligible.
+  pub readonly options: List<Option>,
+  // The probability that each of them had, in the same order.
+  pub readonly lottery: Lottery,
+  // The position of the one that was chosen.
+  pub readonly chosen: Int,
+}
+  claim @lottery.tickets.size == @options.size
+  // The chosen option was eligible, and had a chance.
+  claim 0 <= @chosen < @options.size and @lottery.tickets[@chosen] > 0
+
+internal fn Decision.new(
+  id: Int,
+  situation: [F64],
+  options: [Option],
+  take lottery: Lottery,
+  chosen: Int,
+) -> Decision {
+  proved require lottery.tickets.size == options.size
+  proved require 0 <= chosen < options.size and lottery.tickets[chosen] > 0
+
+  Decision { id, situation: copy situation, options: copy options, lottery, chosen }
+}
+
+// Returns the option that was chosen.
+pub fn Decision.option(self) -> read Option { @options[@chosen] }
+
+// Returns the probability with which it was chosen.
+pub fn Decision.probability(self) -> Probability { @lottery.probability(@chosen) }
