@@ -36,13 +36,26 @@ pub data Settings {
 }
 
 pub data Choice {
-  // Identifies the decision. Each bandit counts from 0.
+  // Pass this to `report`, with the reward. Each bandit counts from 0.
   id: Int,
   // The chosen option's name, and its position among those that were offered.
   name: Text,
   position: Int,
   // The probability with which it was chosen.
   probability: Probability,
+}
+
+pub type ReportError = unknown_decision | already_reported | not_finite | overflow
+
+pub ReportError is Shown {
+  fn text(self) -> Text {
+    match self {
+      :unknown_decision => "no decision has that id"
+      :already_reported => "that decision's reward has already been reported"
+      :not_finite => "the reward is NaN or infinite"
+      :overflow => "the reward would make the fit too large for an F64"
+    }
+  }
 }
 
 pub type Bandit {
@@ -55,6 +68,13 @@ pub type Bandit {
   claim every at, entry in @log { entry.id == at }
   claim @model.situation_size == @settings.situation_size
   claim @model.option_size == @settings.option_size
+  claim every entry in @log {
+    entry.situation.size == @settings.situation_size
+      and every option in entry.options { option.features.size == @settings.option_size }
+  }
+
+  // The model has learned once for each decision that has a reward, and from nothing else.
+  claim @model.observations == @log.count(entry => entry.reward is not none)
 
 // The same seed and the same calls give the same choices.
 pub fn Bandit.new(settings: Settings, seed: i128) -> Bandit {
@@ -92,6 +112,7 @@ pub fn Bandit.choose(edit self, situation: [F64], options: [Option]) -> Choice f
       and identical(entry.options, options)
       and entry.chosen == result.position
       and entry.probability() == result.probability
+      and entry.reward is none
   }
 
   // The lottery that's logged is the one that was drawn.
@@ -113,6 +134,57 @@ pub fn Bandit.choose(edit self, situation: [F64], options: [Option]) -> Choice f
   @log.push(entry)
   choice
 }
+
+// Learns from a decision's reward, where more is better. Rewards can arrive late and in any order.
+pub fn Bandit.report(edit self, id: Int, reward: F64) fails ReportError {
+  // A reward is accepted only once, and an open decision's is refused only for the number itself.
+  claim if not (old self).is_open(id) { fails :unknown_decision or fails :already_reported }
+  claim if (old self).is_open(id) { succeeds or fails :not_finite or fails :overflow }
+  claim if succeeds {
+    reward.is_finite() and identical(@decision(id)?.reward, some(reward))
+  }
+
+  claim if succeeds {
+    @is_closed(id) and @rewards_learned() == (old self).rewards_learned() + 1
+  }
+
+  claim if fails { identical(self, old self) }
+  claim every other: Int {
+    other == id or identical(@decision(other), (old self).decision(other))
+  }
+
+  // The model is taught this reward for the option that was chosen, in the situation that it met.
+  claim before Model.learn(_, situation, features, taught) {
+    (old self).decision(id) is some(asked)
+      and identical(situation, asked.situation)
+      and identical(features, asked.options[asked.chosen].features)
+      and identical(taught, reward)
+  }
+
+  edit entry = @log.get(id) else fail :unknown_decision
+  if entry.reward is not none { fail :already_reported }
+  if not reward.is_finite() { fail :not_finite }
+  if not @model.learn(entry.situation, entry.option().features, reward) { fail :overflow }
+  entry.set_reward(reward)
+}
+
+// Finds a decision in the log.
+pub fn Bandit.decision(self, id: Int) -> read Decision? {
+  claim if result is some(entry) { entry.id == id }
+
+  @log.get(id)
+}
+
+// Returns how many rewards the bandit has learned from.
+pub fn Bandit.rewards_learned(self) -> Int { @model.observations }
+
+// Whether this decision is waiting for its reward.
+pub spec fn Bandit.is_open(self, id: Int) -> Bool {
+  @decision(id) is some(entry) and entry.reward is none
+}
+
+// Whether this decision has been made, and is no longer waiting.
+pub spec fn Bandit.is_closed(self, id: Int) -> Bool { 0 <= id < @log.size and not @is_open(id) }
 
 // Returns what the bandit now believes about each option, in the same order.
 pub fn Bandit.estimates(self, situation: [F64], options: [Option]) -> List<Estimate>

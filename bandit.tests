@@ -1,3 +1,6 @@
+import random
+import ./plain { Sample }
+
 fn option(name: Str, features: [F64]) -> Option { Option { name, features: copy features } }
 
 fn pair() -> List<Option> { [option("a", one_hot(0, 2)), option("b", one_hot(1, 2))] }
@@ -79,4 +82,102 @@ test "the seed decides the choices" {
   always = Probability(1, 1)
   expect positions(1, always, 64) == positions(1, always, 64)
   expect positions(1, always, 64) != positions(2, always, 64)
+}
+
+test "a decision is learned from once" {
+  var bandit = Bandit(small, 1)
+  choice = bandit.choose([0.5], pair())
+  bandit.report(choice.id, 2.0)
+  expect bandit.decision(choice.id)?.reward == 2.0 and bandit.rewards_learned() == 1
+
+  before = bandit
+  expect bandit.report(choice.id, each(2.0, 9.0)) fails :already_reported
+  expect bandit.report(each(-1, 1, Int.min_value(), Int.max_value()), 1.0) fails :unknown_decision
+  expect bandit.model == before.model and bandit.log == before.log
+}
+
+test "a refused reward can be corrected" {
+  var bandit = Bandit(small, 1)
+  first = bandit.choose([0.5], pair()[..1])
+  second = bandit.choose([0.5], pair()[..1])
+  bandit.report(first.id, F64.max_value())
+  expect bandit.report(second.id, each(F64.nan(), F64.infinity())) fails :not_finite
+  expect bandit.report(second.id, -F64.max_value()) fails :overflow
+  bandit.report(second.id, 1.0)
+}
+
+// Neither option is better on average, so only the situation can tell them apart.
+test "it learns which option suits which situation" {
+  var bandit = Bandit(small, each(1, 2, 3)), world = random.new(99)
+  for _ in 0..500 {
+    x = 2.0 * world.float() - 1.0
+    choice = bandit.choose([x], pair())
+    bandit.report(choice.id, (if choice.name == "a" { x } else { -x }) + 0.3 * world.normal())
+  }
+
+  expect chances(bandit.lottery([0.4], pair())) == "39/40 1/40"
+  expect chances(bandit.lottery([-0.4], pair())) == "1/40 39/40"
+}
+
+// Few values are used, so that steps often name the same decision.
+type Few = Int where -2 <= it <= 7
+type Step = choose(situation: Few, eligible: (Bool, Bool, Bool)) | report(id: Few, reward: Few)
+type Steps = List<Step> where it.size <= 40
+
+fn offered(eligible: (Bool, Bool, Bool)) -> List<Option> {
+  var options = List<Option>()
+  if eligible.0 { options.push(option("a", [1.0, 0.0])) }
+  if eligible.1 { options.push(option("b", [-0.5, 2.0])) }
+  if eligible.2 { options.push(option("c", [0.25, 0.75])) }
+  options
+}
+
+test "it follows a plain model through any calls" (steps: Steps, seed: Int) {
+  var bandit = Bandit(Settings { ..small, regularization: 2.0, optimism: 1.5 }, seed)
+  var waiting = Map<Int, Sample>(), samples = List<Sample>(), made = 0
+  for step in steps {
+    match step {
+      :choose(x, eligible) => {
+        situation: List<F64> = [F64(x)]
+        options = offered(eligible)
+        if options.is_empty() {
+          expect bandit.choose(situation, options) fails :no_options
+          continue
+        }
+
+        choice = bandit.choose(situation, options)
+        expect choice.id == made
+        made += 1
+        picked = options.first_where(offer => offer.name == choice.name) else panic("not eligible")
+        waiting[choice.id] = Sample { situation, option: picked.features, reward: 0.0 }
+        expect_best_is_favored(bandit.decision(choice.id) else panic("not logged"), samples)
+      }
+      :report(id, reward) => if waiting.swap_remove(id) is some(sample) {
+        bandit.report(id, F64(reward))
+        samples.push(Sample { ..sample, reward: F64(reward) })
+      } else {
+        expect bandit.report(id, F64(reward)) fails (:unknown_decision | :already_reported)
+      }
+    }
+
+    expect bandit.rewards_learned() == samples.size
+  }
+
+  for at, estimate in bandit.estimates([1.5], pair()) {
+    (expected, uncertainty) = plain.estimate(samples, 2.0, [1.5], pair()[at].features)
+    expect (estimate.expected - expected).abs() + (estimate.uncertainty - uncertainty).abs() < 1e-9
+  }
+}
+
+fn expect_best_is_favored(entry: Decision, samples: [Sample]) {
+  hopes = entry.options.map(offer => {
+    (expected, uncertainty) = plain.estimate(samples, 2.0, entry.situation, offer.features)
+    expected + 1.5 * uncertainty
+  })
+
+  for at, hope in hopes {
+    if hopes.any(other => other > hope + 1e-9) {
+      expect entry.lottery.probability(at) == Probability(1, 20 * hopes.size)
+    }
+  }
 }

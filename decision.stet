@@ -12,6 +12,8 @@ pub type Decision {
   pub readonly lottery: Lottery,
   // The position of the one that was chosen.
   pub readonly chosen: Int,
+  // This is none until the reward is reported.
+  pub readonly reward: F64? = none,
 }
   claim @lottery.tickets.size == @options.size
   // The chosen option was eligible, and had a chance.
@@ -30,8 +32,18 @@ internal fn Decision.new(
   Decision { id, situation: copy situation, options: copy options, lottery, chosen }
 }
 
+internal fn Decision.set_reward(edit self, reward: F64) {
+  proved require @reward is none
+
+  @reward = reward
+}
+
 // Returns the option that was chosen.
 pub fn Decision.option(self) -> read Option { @options[@chosen] }
 
 // Returns the probability with which it was chosen.
-pub fn Decision.probability(self) -> Probability { @lottery.probability(@chosen) }
+pub fn Decision.probability(self) -> Probability {
+  claim result.numerator * @lottery.total == @lottery.tickets[@chosen] * result.denominator
+
+  @lottery.probability(@chosen)
+}
