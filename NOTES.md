@@ -17,3 +17,5 @@
 - Two options in one request can't have the same name, since a policy couldn't say which it meant.
 - Optimistic estimates tie only if they're exactly equal, so rounding can split a tie. The logged probabilities are the true ones either way.
 - A request is refused if the exploration's denominator, times the number of options, times the number that tie for best, doesn't fit in an Int.
+- A policy's picks are checked against every decision that's passed for scoring, even one that's then skipped for having no reward.
+- Scoring takes the decisions as they're given, so one that's passed twice counts twice. It can't go by ids, since logs from several bandits may be scored together.

@@ -9,6 +9,7 @@ import ./lottery
 import ./model { Model }
 import ./probability
 import ./request
+import ./scoring
 
 must only panic explicitly
 
@@ -19,6 +20,9 @@ pub type Lottery = lottery.Lottery
 pub type Option = request.Option
 pub type Probability = probability.Probability
 pub type RequestError = request.RequestError
+pub type Score = scoring.Score
+pub type ScoreError = scoring.ScoreError
+pub type Unreported = scoring.Unreported
 
 pub type Regularization = F64 where it > 0.0 and it.is_finite()
 pub type Optimism = F64 where it >= 0.0 and it.is_finite()
@@ -253,4 +257,23 @@ fn Bandit.check_request(self, situation: [F64], options: [Option]) {
 
   if request.repeated_name(options) is some(name) { fail RequestError.repeated_name(name) }
   request.check_scale(situation, options, @settings.regularization)
+}
+
+// Estimates the reward for each decision that a policy would have earned on the log's situations.
+// The policy names one of the options, and is shown neither the logged choice nor its reward.
+pub fn score<E>(
+  log: [Decision],
+  policy: fn([F64], [Option]) -> Text fails E,
+  unreported: Unreported = :refuse,
+) -> Score fails ScoreError | E {
+  scoring.of_picks(log, log.map(entry => policy(entry.situation, entry.options)), unreported)
+}
+
+// The same, for a policy that gives each option a probability.
+pub fn score_random<E>(
+  log: [Decision],
+  policy: fn([F64], [Option]) -> Lottery fails E,
+  unreported: Unreported = :refuse,
+) -> Score fails ScoreError | E {
+  scoring.of_lotteries(log, log.map(entry => policy(entry.situation, entry.options)), unreported)
 }

@@ -1,0 +1,148 @@
+// Estimates how another policy would have done, by inverse propensity scoring. Each logged reward
+// is weighted by the policy's probability of the logged choice, divided by the log's own.
+import math
+import ./decision { Decision }
+import ./lottery { Lottery }
+
+pub data Score {
+  // The estimated reward for each decision. It's unbiased, but can fall outside the rewards' range.
+  mean: F64,
+  // The mean's standard error, which takes at least two decisions.
+  standard_error: F64?,
+  // The weighted average of the rewards. It's slightly biased, but usually much steadier.
+  normalized_mean: F64,
+  // How many decisions were scored, and how many unweighted ones they're worth as evidence.
+  decisions: Int,
+  effective_decisions: F64,
+}
+
+// What to do about a decision that has no reward. Skipping is only fair if whether a reward arrives
+// has nothing to do with the choice or its outcome. If only successes are reported, count it as 0.
+pub type Unreported = refuse | skip | count_as(F64)
+
+pub type ScoreError =
+  | no_chance(id: Int, name: Text)
+  | wrong_lottery_size(id: Int)
+  | no_reward(id: Int)
+  | no_evidence
+  | not_finite
+
+pub ScoreError is Shown {
+  fn text(self) -> Text {
+    match self {
+      :no_chance(id, name) => "the policy picks {name}, which had no chance in decision {id}"
+      :wrong_lottery_size(id) => "the policy's lottery doesn't match decision {id}'s options"
+      :no_reward(id) => "decision {id} has no reward, so say how to treat unreported decisions"
+      :no_evidence => "no scored decision made a choice that the policy could have made"
+      :not_finite => "the weighted rewards, or their squares, aren't finite"
+    }
+  }
+}
+
+// Scores a policy from the name that it picks for each decision.
+internal fn of_picks(log: [Decision], picks: [Text], unreported: Unreported) -> Score {
+  proved require picks.size == log.size
+  claim (fails :no_chance(_, _)) == any at, entry in log { not had_chance(entry, picks[at]) }
+
+  var weights = List<F64>()
+  for at, entry in log {
+    invariant weights.size == at and every done in 0..at { had_chance(log[done], picks[done]) }
+
+    name = picks[at]
+    if not gave_chance(entry, name) { fail ScoreError.no_chance(entry.id, name) }
+    weights.push(if entry.option().name == name { weight(entry, 1, 1) } else { 0.0 })
+  }
+
+  summarize(log, weights, unreported)
+}
+
+spec fn had_chance(entry: Decision, name: Str) -> Bool {
+  any at, option in entry.options { option.name == name and entry.lottery.tickets[at] > 0 }
+}
+
+fn gave_chance(entry: Decision, name: Str) -> Bool {
+  claim result == had_chance(entry, name)
+
+  for at, option in entry.options {
+    if option.name == name and entry.lottery.tickets[at] > 0 { return true }
+  }
+
+  false
+}
+
+// Scores a policy from its probabilities for each decision's options.
+internal fn of_lotteries(log: [Decision], lotteries: [Lottery], unreported: Unreported) -> Score {
+  proved require lotteries.size == log.size
+  claim (fails :no_chance(_, _) or fails :wrong_lottery_size(_))
+    == any at, entry in log { not is_covered(entry, lotteries[at]) }
+
+  var weights = List<F64>()
+  for at, entry in log {
+    invariant weights.size == at and every done in 0..at { is_covered(log[done], lotteries[done]) }
+
+    odds = lotteries[at]
+    check_covered(entry, odds)
+    weights.push(weight(entry, odds.tickets[entry.chosen], odds.total))
+  }
+
+  summarize(log, weights, unreported)
+}
+
+// Whether the log gave a chance to every option that the policy does.
+spec fn is_covered(entry: Decision, odds: Lottery) -> Bool {
+  odds.tickets.size == entry.options.size
+    and every at, count in odds.tickets { count == 0 or entry.lottery.tickets[at] > 0 }
+}
+
+fn check_covered(entry: Decision, odds: Lottery) {
+  claim succeeds == is_covered(entry, odds)
+  claim succeeds or fails :no_chance(_, _) or fails :wrong_lottery_size(_)
+
+  if odds.tickets.size != entry.options.size { fail ScoreError.wrong_lottery_size(entry.id) }
+  for at, count in odds.tickets {
+    if count > 0 and entry.lottery.tickets[at] == 0 {
+      fail ScoreError.no_chance(entry.id, entry.options[at].name)
+    }
+  }
+}
+
+// A decision's weight, if the policy gives its choice `tickets` out of `total`. The products are
+// exact, so a policy that's the same as the log's gets a weight of exactly 1.
+fn weight(entry: Decision, tickets: Int, total: Int) -> F64 {
+  F64(i128(tickets) * entry.lottery.total) / F64(i128(total) * entry.lottery.tickets[entry.chosen])
+}
+
+fn summarize(log: [Decision], all_weights: [F64], unreported: Unreported) -> Score {
+  proved require all_weights.size == log.size
+  claim succeeds or fails :no_reward(_) or fails :no_evidence or fails :not_finite
+
+  var weights = List<F64>(), weighted_rewards = List<F64>()
+  for at, entry in log {
+    reward = entry.reward else match unreported {
+      :refuse => fail ScoreError.no_reward(entry.id)
+      :skip => continue
+      :count_as(assumed) => assumed
+    }
+
+    weights.push(all_weights[at])
+    weighted_rewards.push(all_weights[at] * reward)
+  }
+
+  total_weight = math.exact_sum(weights)
+  if total_weight == 0.0 { fail ScoreError.no_evidence }
+
+  count = F64(weights.size)
+  total = math.exact_sum(weighted_rewards)
+  mean = total / count
+  squares = math.sum_of(weighted_rewards, term => (term - mean) * (term - mean))
+  normalized_mean = total / total_weight
+  if not squares.is_finite() or not normalized_mean.is_finite() { fail ScoreError.not_finite }
+
+  Score {
+    mean,
+    standard_error: if weights.size > 1 { (squares / (count - 1.0) / count).sqrt() } else { none },
+    normalized_mean,
+    decisions: weights.size,
+    effective_decisions: total_weight * total_weight / math.dot(weights, weights),
+  }
+}

@@ -1,0 +1,118 @@
+import random
+import ./bandit { Bandit, Option, Probability, Settings, one_hot, score, score_random }
+
+fn lottery(tickets: [Int]) -> Lottery { Lottery.of(copy tickets) else panic("bad tickets") }
+
+// Options named "0", "1" and so on.
+fn numbered(size: Size) -> List<Option> {
+  List.filled_by(size, at => Option { name: "{at}", features: one_hot(at, size) })
+}
+
+fn logged(id: Int, tickets: [Int], chosen: Int, reward: F64?) -> Decision {
+  var entry = Decision(id, [], numbered(tickets.size), lottery(tickets), chosen)
+  if reward is some(value) { entry.set_reward(value) }
+  entry
+}
+
+test "a score matches one that's worked out by hand" {
+  log = [
+    logged(0, [1, 3], 0, 1.0),
+    logged(1, [1, 3], 1, 7.0),
+    logged(2, [1, 1], 0, 4.0),
+    logged(3, [1, 1], 1, 7.0),
+  ]
+
+  // The weights are 4, 0, 2 and 0, and the weighted rewards are 4, 0, 8 and 0.
+  expect score(log, (_, _) => "0") == Score {
+    mean: 3.0,
+    standard_error: (44.0 / 3.0 / 4.0).sqrt(),
+    normalized_mean: 2.0,
+    decisions: 4,
+    effective_decisions: 36.0 / 20.0,
+  }
+
+  expect score_random(log, (_, _) => lottery([5, 0])) == score(log, (_, _) => "0")
+  expect score(log[..1], (_, _) => "0").standard_error is none
+}
+
+type Tickets = Int where 1 <= it <= 9
+type Arm { logged: Tickets, wanted: u8, reward: i8 }
+type Arms = List<Arm> where 1 <= it.size <= 6
+
+// With one decision for each ticket, the log is exactly what's expected on average.
+test "the score is unbiased" (arms: Arms) {
+  policy = Lottery.of(arms.map(arm => Int(arm.wanted))) else return
+  var log = List<Decision>()
+  for at, arm in arms {
+    for _ in 0..arm.logged {
+      log.push(logged(log.size, arms.map(each => Int(each.logged)), at, F64(arm.reward)))
+    }
+  }
+
+  truth = F64(arms.sum(arm => Int(arm.wanted) * arm.reward)) / F64(policy.total)
+  found = score_random(log, (_, _) => policy)
+  expect (found.mean - truth).abs() < 1e-10 and (found.normalized_mean - truth).abs() < 1e-10
+}
+
+test "a policy that picks an option with no chance is refused" {
+  reward = each(some(1.0), none)
+  log = [logged(0, [1, 1, 1], 1, 1.0), logged(1, [1, 0, 1], 0, reward)]
+  expect score(log, (_, _) => "1", :skip) fails ScoreError.no_chance(1, "1")
+  expect score(log, (_, _) => "absent", :skip) fails ScoreError.no_chance(0, "absent")
+  expect score_random(log, (_, _) => lottery([1 << 60, 1, 0]), :skip) fails ScoreError.no_chance(
+    1,
+    "1",
+  )
+  expect score_random(log, (_, _) => Lottery.even(2), :skip) fails ScoreError.wrong_lottery_size(0)
+}
+
+test "a decision with no reward is only skipped or filled in on request" {
+  log = [logged(0, [1], 0, 6.0), logged(1, [1], 0, none)]
+  expect score(log, (_, _) => "0") fails ScoreError.no_reward(1)
+  skipping = score(log, (_, _) => "0", :skip)
+  expect skipping.mean == 6.0 and skipping.decisions == 1
+  filling = score(log, (_, _) => "0", :count_as(2.0))
+  expect filling.mean == 4.0 and filling.decisions == 2
+  expect score(log, (_, _) => "0", :count_as(F64.nan())) fails ScoreError.not_finite
+}
+
+test "a score that would mean nothing is refused" {
+  expect score([], (_, _) => "0") fails ScoreError.no_evidence
+  expect score([logged(0, [1, 1], 1, 1.0)], (_, _) => "0") fails ScoreError.no_evidence
+  expect score([logged(0, [1, 1], 0, F64.max_value())], (_, _) => "0") fails ScoreError.not_finite
+}
+
+data Undecided {}
+
+test "a policy's own failure is passed on" {
+  expect score([logged(0, [1], 0, 1.0)], (_, _) => fail Undecided {}) fails Undecided {}
+}
+
+// The situation x is from -1 to 1. Option 0 pays x, and option 1 pays -x, with noise.
+fn played(exploration: Probability, rounds: Size) -> Bandit {
+  var player = Bandit(Settings { situation_size: 1, option_size: 2, exploration }, 5)
+  var world = random.new(6)
+  for _ in 0..rounds {
+    x = 2.0 * world.float() - 1.0
+    choice = player.choose([x], numbered(2))
+    player.report(choice.id, (if choice.position == 0 { x } else { -x }) + 0.1 * world.normal())
+  }
+
+  player
+}
+
+test "a bandit's log finds the value of a policy that's the opposite of its own" {
+  log = played(Probability(1, 5), 4000).log
+  worst = score(log, (situation, _) => if situation[0] < 0.0 { "0" } else { "1" })
+  expect worst.standard_error is some(error)
+    and error < 0.04
+    and (worst.mean + 0.5).abs() < 4.0 * error
+  expect (worst.normalized_mean + 0.5).abs() < 0.06
+}
+
+test "a bandit that never explores can't score a policy that does" {
+  log = played(Probability(0, 1), 20).log
+  expect score_random(log, (_, options) => Lottery.even(options.size)) fails ScoreError.no_chance(
+    _, _,
+  )
+}
