@@ -49,13 +49,14 @@ pub data Choice {
   probability: Probability,
 }
 
-pub type ReportError = unknown_decision | already_reported | not_finite | overflow
+pub type ReportError = unknown_decision | already_reported | removed | not_finite | overflow
 
 pub ReportError is Shown {
   fn text(self) -> Text {
     match self {
       :unknown_decision => "no decision has that id"
       :already_reported => "that decision's reward has already been reported"
+      :removed => "that decision has been removed from the log"
       :not_finite => "the reward is NaN or infinite"
       :overflow => "the reward would make the fit too large for an F64"
     }
@@ -64,12 +65,17 @@ pub ReportError is Shown {
 
 pub type Bandit {
   pub readonly settings: Settings,
-  // The decisions, oldest first.
+  // The decisions that haven't been removed, oldest first.
   pub readonly log: List<Decision>,
+  // The id that the next decision will get.
+  pub readonly next_id: Int,
+  // How many of the removed decisions had a reward.
+  removed_rewards: Int,
   model: Model,
   rng: random.Rng,
 }
-  claim every at, entry in @log { entry.id == at }
+  claim @log.size <= @next_id and 0 <= @removed_rewards <= @next_id - @log.size
+  claim every at, entry in @log { entry.id == @next_id - @log.size + at }
   claim @model.situation_size == @settings.situation_size
   claim @model.option_size == @settings.option_size
   claim every entry in @log {
@@ -78,13 +84,22 @@ pub type Bandit {
   }
 
   // The model has learned once for each decision that has a reward, and from nothing else.
-  claim @model.observations == @log.count(entry => entry.reward is not none)
+  claim @model.observations == @removed_rewards + @log.count(entry => entry.reward is not none)
+
+  // A decision that has stopped waiting for its reward never waits again.
+  claim every pub method {
+    every id: Int {
+      if (old self).is_closed(id) { @is_closed(id) }
+    }
+  }
 
 // The same seed and the same calls give the same choices.
 pub fn Bandit.new(settings: Settings, seed: i128) -> Bandit {
   Bandit {
     settings,
     log: [],
+    next_id: 0,
+    removed_rewards: 0,
     rng: random.new(seed),
     model: Model(settings.situation_size, settings.option_size, settings.regularization),
   }
@@ -107,7 +122,8 @@ pub fn Bandit.choose(edit self, situation: [F64], options: [Option]) -> Choice f
 
   // The log gains a true record of the decision, under an id of its own.
   claim if succeeds {
-    result.id == old @log.size
+    result.id == old @next_id
+      and @next_id == old @next_id + 1
       and @log.size == old @log.size + 1
       and identical(@log[..old @log.size], old @log)
       and @log.last() is some(entry)
@@ -127,7 +143,7 @@ pub fn Bandit.choose(edit self, situation: [F64], options: [Option]) -> Choice f
 
   odds = @lottery(situation, options)
   position = odds.draw(edit @rng)
-  entry = Decision(@log.size, situation, options, odds, position)
+  entry = Decision(@next_id, situation, options, odds, position)
   choice = Choice {
     id: entry.id,
     name: entry.option().name,
@@ -136,13 +152,17 @@ pub fn Bandit.choose(edit self, situation: [F64], options: [Option]) -> Choice f
   }
 
   @log.push(entry)
+  @next_id += 1
   choice
 }
 
 // Learns from a decision's reward, where more is better. Rewards can arrive late and in any order.
 pub fn Bandit.report(edit self, id: Int, reward: F64) fails ReportError {
   // A reward is accepted only once, and an open decision's is refused only for the number itself.
-  claim if not (old self).is_open(id) { fails :unknown_decision or fails :already_reported }
+  claim if not (old self).is_open(id) {
+    fails :unknown_decision or fails :already_reported or fails :removed
+  }
+
   claim if (old self).is_open(id) { succeeds or fails :not_finite or fails :overflow }
   claim if succeeds {
     reward.is_finite() and identical(@decision(id)?.reward, some(reward))
@@ -165,7 +185,8 @@ pub fn Bandit.report(edit self, id: Int, reward: F64) fails ReportError {
       and identical(taught, reward)
   }
 
-  edit entry = @log.get(id) else fail :unknown_decision
+  if id < 0 or id >= @next_id { fail :unknown_decision }
+  edit entry = @log.get(id - @first_id()) else fail :removed
   if entry.reward is not none { fail :already_reported }
   if not reward.is_finite() { fail :not_finite }
   if not @model.learn(entry.situation, entry.option().features, reward) { fail :overflow }
@@ -176,7 +197,22 @@ pub fn Bandit.report(edit self, id: Int, reward: F64) fails ReportError {
 pub fn Bandit.decision(self, id: Int) -> read Decision? {
   claim if result is some(entry) { entry.id == id }
 
-  @log.get(id)
+  if id < @first_id() { none } else { @log.get(id - @first_id()) }
+}
+
+// Removes and returns the decisions whose ids are below `id`, to store elsewhere or to drop. What
+// was learned from them is kept, but those that are still waiting can no longer get a reward. It
+// moves the rest of the log, so remove many at a time.
+pub fn Bandit.remove_before(edit self, id: Int) -> List<Decision> {
+  claim identical(result + @log, old @log)
+  claim result.all(entry => entry.id < id) and @log.all(entry => entry.id >= id)
+  claim identical(@model, old @model) and @next_id == old @next_id
+
+  if id <= @first_id() { return [] }
+  kept = @log.split_off(min(id, @next_id) - @first_id())
+  removed = replace(edit @log, kept)
+  @removed_rewards += removed.count(entry => entry.reward is not none)
+  removed
 }
 
 // Returns how many rewards the bandit has learned from.
@@ -188,7 +224,7 @@ pub spec fn Bandit.is_open(self, id: Int) -> Bool {
 }
 
 // Whether this decision has been made, and is no longer waiting.
-pub spec fn Bandit.is_closed(self, id: Int) -> Bool { 0 <= id < @log.size and not @is_open(id) }
+pub spec fn Bandit.is_closed(self, id: Int) -> Bool { 0 <= id < @next_id and not @is_open(id) }
 
 // Returns what the bandit now believes about each option, in the same order.
 pub fn Bandit.estimates(self, situation: [F64], options: [Option]) -> List<Estimate>
@@ -213,6 +249,8 @@ pub fn Bandit.lottery(self, situation: [F64], options: [Option]) -> Lottery fail
   Lottery.favoring(are_highest(hopes), @settings.exploration)
     else fail RequestError.too_many_tickets
 }
+
+fn Bandit.first_id(self) -> Int { @next_id - @log.size }
 
 fn Bandit.optimistic(self, estimate: Estimate) -> F64 {
   estimate.expected + @settings.optimism * estimate.uncertainty

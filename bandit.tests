@@ -106,6 +106,22 @@ test "a refused reward can be corrected" {
   bandit.report(second.id, 1.0)
 }
 
+test "removing old decisions keeps what was learned, and never reuses their ids" {
+  var bandit = Bandit(small, 1)
+  for _ in 0..3 { _ = bandit.choose([0.5], pair()) }
+  bandit.report(0, 1.0)
+  estimates = bandit.estimates([0.5], pair())
+
+  expect bandit.remove_before(Int.min_value()).is_empty()
+  expect bandit.remove_before(2).map(entry => (entry.id, entry.reward)) == [(0, 1.0), (1, none)]
+  expect bandit.report(each(0, 1), 1.0) fails :removed
+  expect bandit.decision(1) is none and bandit.estimates([0.5], pair()) == estimates
+
+  bandit.report(2, 1.0)
+  expect bandit.remove_before(Int.max_value()).size == 1
+  expect bandit.choose([0.5], pair()).id == 3 and bandit.rewards_learned() == 2
+}
+
 // Neither option is better on average, so only the situation can tell them apart.
 test "it learns which option suits which situation" {
   var bandit = Bandit(small, each(1, 2, 3)), world = random.new(99)
@@ -121,7 +137,12 @@ test "it learns which option suits which situation" {
 
 // Few values are used, so that steps often name the same decision.
 type Few = Int where -2 <= it <= 7
-type Step = choose(situation: Few, eligible: (Bool, Bool, Bool)) | report(id: Few, reward: Few)
+
+type Step =
+  | choose(situation: Few, eligible: (Bool, Bool, Bool))
+  | report(id: Few, reward: Few)
+  | remove_before(Few)
+
 type Steps = List<Step> where it.size <= 40
 
 fn offered(eligible: (Bool, Bool, Bool)) -> List<Option> {
@@ -134,7 +155,7 @@ fn offered(eligible: (Bool, Bool, Bool)) -> List<Option> {
 
 test "it follows a plain model through any calls" (steps: Steps, seed: Int) {
   var bandit = Bandit(Settings { ..small, regularization: 2.0, optimism: 1.5 }, seed)
-  var waiting = Map<Int, Sample>(), samples = List<Sample>(), made = 0
+  var waiting = Map<Int, Sample>(), samples = List<Sample>(), made = 0, removed = 0
   for step in steps {
     match step {
       :choose(x, eligible) => {
@@ -156,7 +177,20 @@ test "it follows a plain model through any calls" (steps: Steps, seed: Int) {
         bandit.report(id, F64(reward))
         samples.push(Sample { ..sample, reward: F64(reward) })
       } else {
-        expect bandit.report(id, F64(reward)) fails (:unknown_decision | :already_reported)
+        reason: ReportError = if id < 0 or id >= made {
+          :unknown_decision
+        } else if id < removed {
+          :removed
+        } else {
+          :already_reported
+        }
+
+        expect refusal(edit bandit, id) == reason
+      }
+      :remove_before(id) => {
+        _ = bandit.remove_before(id)
+        waiting.retain((other, _) => other >= id)
+        removed = max(removed, min(id, made))
       }
     }
 
@@ -167,6 +201,11 @@ test "it follows a plain model through any calls" (steps: Steps, seed: Int) {
     (expected, uncertainty) = plain.estimate(samples, 2.0, [1.5], pair()[at].features)
     expect (estimate.expected - expected).abs() + (estimate.uncertainty - uncertainty).abs() < 1e-9
   }
+}
+
+fn refusal(edit bandit: Bandit, id: Int) -> ReportError? {
+  bandit.report(id, 1.0) catch e { return e }
+  none
 }
 
 fn expect_best_is_favored(entry: Decision, samples: [Sample]) {

@@ -1,0 +1,25 @@
+// Rules about several calls. This file is only here for its proofs, and can't be imported.
+import ./bandit { Bandit, Option }
+
+pub type Call = choose(List<F64>, List<Option>) | report(Int, F64) | remove_before(Int)
+
+// However many calls are made, and in whatever order, at most one reward is accepted for an id.
+pub fn count_accepted(edit learner: Bandit, id: Int, calls: [Call]) -> Int {
+  claim result <= 1
+
+  var accepted = 0
+  for call in calls {
+    invariant accepted == 0 or (accepted == 1 and learner.is_closed(id))
+
+    match call {
+      :choose(situation, options) => _ = learner.choose(situation, options) catch _ { continue }
+      :remove_before(other) => _ = learner.remove_before(other)
+      :report(other, reward) => {
+        learner.report(other, reward) catch _ { continue }
+        if other == id { accepted += 1 }
+      }
+    }
+  }
+
+  accepted
+}
