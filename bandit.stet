@@ -3,6 +3,8 @@
 
 pub module
 
+import bytes { Bytes }
+import json { Json }
 import random
 import ./decision
 import ./lottery
@@ -92,6 +94,10 @@ pub type Bandit {
       if (old self).is_closed(id) { @is_closed(id) }
     }
   }
+
+// A bandit that's saved and read back goes on exactly as it would have.
+pub Bandit is Json { is_saved = true }
+pub Bandit is Bytes
 
 // The same seed and the same calls give the same choices.
 pub fn Bandit.new(settings: Settings, seed: i128) -> Bandit {
@@ -281,6 +287,7 @@ fn Bandit.check_request(self, situation: [F64], options: [Option]) {
   claim if succeeds {
     situation.size == @settings.situation_size
       and options.size > 0
+      and request.repeated_name(options) is none
       and every option in options { option.features.size == @settings.option_size }
   }
 

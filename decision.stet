@@ -1,4 +1,6 @@
 // One record of the log.
+import bytes { Bytes }
+import json { Json }
 import ./lottery { Lottery }
 import ./probability { Probability }
 import ./request { Option }
@@ -16,8 +18,13 @@ pub type Decision {
   pub readonly reward: F64? = none,
 }
   claim @lottery.tickets.size == @options.size
+  claim request.repeated_name(@options) is none
   // The chosen option was eligible, and had a chance.
   claim 0 <= @chosen < @options.size and @lottery.tickets[@chosen] > 0
+
+// A reader checks the claims above, and the lottery's, so it refuses a record that breaks them.
+pub Decision is Json { is_saved = true }
+pub Decision is Bytes
 
 internal fn Decision.new(
   id: Int,
@@ -27,6 +34,7 @@ internal fn Decision.new(
   chosen: Int,
 ) -> Decision {
   proved require lottery.tickets.size == options.size
+  proved require request.repeated_name(options) is none
   proved require 0 <= chosen < options.size and lottery.tickets[chosen] > 0
 
   Decision { id, situation: copy situation, options: copy options, lottery, chosen }

@@ -1,5 +1,7 @@
 // Exact probabilities for a list of options. Each option holds a whole number of tickets, and one
 // ticket is drawn, so nothing is ever rounded.
+import bytes { Bytes }
+import json { Json }
 import random
 import ./probability { Probability }
 
@@ -7,6 +9,8 @@ pub type Lottery { pub readonly tickets: List<Int>, pub readonly total: Int }
   claim every count in @tickets { count >= 0 }
   // The probabilities sum to one.
   claim @total > 0 and @tickets.sum() == @total
+
+pub Lottery is Json, Bytes
 
 // Gives each option a chance in proportion to its tickets. Returns none if a count is negative, or
 // if their total is 0 or doesn't fit in an Int.

@@ -7,6 +7,8 @@
 // A⁻¹·Σ reward·x, and the uncertainty at x is √(xᵀ·A⁻¹·x). The model keeps a triangular R with
 // Rᵀ·R = A⁻¹, and updates it by rotations, as in inverse QR recursive least squares. Updating A⁻¹
 // itself would cost the same, but rounding can then make a variance negative.
+import bytes { Bytes }
+import json { Json }
 import math
 
 // Memory runs out long before this limit, where the model would take a petabyte.
@@ -32,6 +34,8 @@ pub type Model {
 }
   claim @weights.size == (@situation_size + 1) * (@option_size + 1) and @root.size == @weights.size
   claim every at, row in @root { row.size == at + 1 }
+
+pub Model is Json, Bytes
 
 pub fn Model.new(
   situation_size: FeatureCount,

@@ -1,0 +1,78 @@
+import bandit { Bandit, Decision, Option, Settings, one_hot }
+import bytes
+import json
+import random
+
+fn pair() -> List<Option> {
+  [Option { name: "a", features: one_hot(0, 2) }, Option { name: "b", features: one_hot(1, 2) }]
+}
+
+// Every third decision is left waiting for its reward.
+fn play(edit player: Bandit, rounds: Size) {
+  var world = random.new(player.next_id)
+  for _ in 0..rounds {
+    choice = player.choose([world.normal()], pair())
+    if choice.id % 3 != 2 { player.report(choice.id, world.normal()) }
+  }
+}
+
+fn played(rounds: Size) -> Bandit {
+  var player = Bandit(Settings { situation_size: 1, option_size: 2 }, 1)
+  play(edit player, rounds)
+  player
+}
+
+test "a bandit that's read back goes on as the original does" {
+  var original = played(12)
+  _ = original.remove_before(3)
+  var restored = if each(true, false) {
+    json.decode<Bandit>(json.encode(original))
+  } else {
+    bytes.try_decode<Bandit>(bytes.encode(original)) else panic("it didn't read back")
+  }
+
+  expect restored.report(4, 1.0) fails :already_reported
+  expect restored.report(2, 1.0) fails :removed
+  original.report(5, 1.0)
+  restored.report(5, 1.0)
+  play(edit original, 50)
+  play(edit restored, 50)
+  expect json.encode(restored) == json.encode(original)
+}
+
+const record = `{"id":7,"situation":[0.5],"options":[{"name":"a","features":[1]},`
+  + `{"name":"b","features":[2]}],"lottery":{"tickets":[0,40],"total":40},"chosen":1,"reward":2.5}`
+
+test "a logged decision is one line of JSON" {
+  entry = json.decode<Decision>(record)
+  expect entry.option().name == "b" and entry.reward == 2.5
+  expect json.encode(entry) == record
+}
+
+test "a record that breaks the log's rules is refused" {
+  (sound, broken) = each(
+    (`"total":40`, `"total":41`),
+    ("[0,40]", "[-1,41]"),
+    ("[0,40]", "[0,39,1]"),
+    (`"chosen":1`, `"chosen":0`),
+    (`"chosen":1`, `"chosen":2`),
+    (`"name":"b"`, `"name":"a"`),
+  )
+
+  expect json.try_decode<Decision>(record.replace(sound, broken)) is none
+}
+
+test "a saved bandit that breaks its rules is refused" {
+  saved = json.encode(played(3))
+  (sound, broken) = each(
+    (`"reward":`, `"ignored":`),  // These decisions could then be learned from again.
+    (`"next_id":3`, `"next_id":2`),
+    (`"regularization":1`, `"regularization":0`),
+    (`"exploration":"1/20"`, `"exploration":"21/20"`),
+    (`"option_size":2`, `"option_size":3`),
+    (`"root":[[`, `"root":[[0,`),
+  )
+
+  expect saved.contains(sound)
+  expect json.try_decode<Bandit>(saved.replace(sound, broken)) is none
+}
