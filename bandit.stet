@@ -141,6 +141,11 @@ pub fn Bandit.choose(edit self, situation: [F64], options: [Option]) -> Choice f
       and entry.reward is none
   }
 
+  // A bandit that explores logs a chance for every eligible option, so it covers any policy.
+  claim if succeeds and @settings.exploration.numerator > 0 {
+    @log.last() is some(entry) and every count in entry.lottery.tickets { count > 0 }
+  }
+
   // The lottery that's logged is the one that was drawn.
   claim before Decision.new(_, _, _, logged, chosen) { Lottery.draw(logged, _) returned chosen }
 

@@ -116,3 +116,12 @@ test "a bandit that never explores can't score a policy that does" {
     _, _,
   )
 }
+
+test "one bandit's current policy can be scored on another's log" {
+  trained = played(Probability(1, 5), 300)
+  log = played(Probability(1, 1), 2000).log
+
+  // It earns 0.5 nine times in ten, and -0.5 otherwise.
+  found = score_random(log, (situation, options) => trained.lottery(situation, options))
+  expect found.standard_error is some(error) and (found.mean - 0.4).abs() < 4.0 * error < 0.06
+}
