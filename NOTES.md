@@ -19,3 +19,4 @@
 - A request is refused if the exploration's denominator, times the number of options, times the number that tie for best, doesn't fit in an Int.
 - A policy's picks are checked against every decision that's passed for scoring, even one that's then skipped for having no reward.
 - Scoring takes the decisions as they're given, so one that's passed twice counts twice. It can't go by ids, since logs from several bandits may be scored together.
+- Any finite reward that keeps the fit finite is accepted, and old rewards never fade. So one wild reward skews the fit for good, and one near the largest F64 can make later requests fail with `:overflow`.
