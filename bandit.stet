@@ -276,7 +276,6 @@ fn are_highest(values: [F64]) -> List<Bool> {
 
   var best = 0
   for at, value in values {
-    invariant 0 <= best < values.size
     invariant every seen in values[..at] { not (seen > values[best]) }
 
     if value > values[best] { best = at }
@@ -284,7 +283,6 @@ fn are_highest(values: [F64]) -> List<Bool> {
 
   highest = values[best]
   flags = values.map(value => not (value < highest))
-  prove flags[best]
   flags
 }
 

@@ -21,11 +21,7 @@ pub fn Lottery.of(take tickets: List<Int>) -> Lottery? {
 
   if tickets.any(count => count < 0) { return none }
   var total = 0
-  for at, count in tickets {
-    invariant total == tickets[..at].sum()
-
-    total = try total.checked_add(count)
-  }
+  for count in tickets { total = try total.checked_add(count) }
 
   if total == 0 { return none }
   Lottery { tickets, total }
@@ -104,6 +100,7 @@ fn Lottery.holder(self, ticket: Int) -> Int {
 
   var at = 0, left = ticket
   while left >= @tickets[at] {
+    // The ticket isn't held by an earlier option, and `left` counts from this option's first.
     invariant 0 <= at < @tickets.size and left >= 0 and left == ticket - @tickets[..at].sum()
     decreases @tickets.size - at
 

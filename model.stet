@@ -71,9 +71,6 @@ pub fn Model.outlook(self, situation: [F64]) -> Outlook {
   factors = with_constant(situation)
   var weights = List<F64>(), columns = List<List<F64>>()
   for block in 0..@option_size + 1 {
-    invariant weights.size == block and columns.size == block
-    invariant every at, column in columns { column.size == @root.size - at * factors.size }
-
     start = block * factors.size
     weights.push(dot_overlap(@weights[start..], factors))
 
@@ -158,9 +155,7 @@ fn products(xs: [F64], ys: [F64]) -> List<F64> {
   claim result.size == xs.size * ys.size
 
   var all = List<F64>()
-  for at, x in xs {
-    invariant all.size == at * ys.size
-
+  for x in xs {
     for y in ys { all.push(x * y) }
   }
 

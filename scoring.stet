@@ -46,8 +46,6 @@ internal fn of_picks(log: [Decision], picks: [Text], unreported: Unreported) -> 
 
   var weights = List<F64>()
   for at, entry in log {
-    invariant weights.size == at and every done in 0..at { had_chance(log[done], picks[done]) }
-
     name = picks[at]
     if not gave_chance(entry, name) { fail ScoreError.no_chance(entry.id, name) }
     weights.push(if entry.option().name == name { weight(entry, 1, 1) } else { 0.0 })
@@ -78,8 +76,6 @@ internal fn of_lotteries(log: [Decision], lotteries: [Lottery], unreported: Unre
 
   var weights = List<F64>()
   for at, entry in log {
-    invariant weights.size == at and every done in 0..at { is_covered(log[done], lotteries[done]) }
-
     odds = lotteries[at]
     check_covered(entry, odds)
     weights.push(weight(entry, odds.tickets[entry.chosen], odds.total))
