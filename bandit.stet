@@ -314,6 +314,22 @@ pub fn score<E>(
   policy: fn([F64], [Option]) -> Text fails E,
   unreported: Unreported = :refuse,
 ) -> Score fails ScoreError | E {
+  // There's no score unless each of the policy's own picks had a chance.
+  claim if succeeds {
+    every entry in log {
+      scoring.had_chance(entry, policy(entry.situation, entry.options))
+    }
+  }
+
+  // And it's only accused of a pick that it made, and that had none.
+  claim if fails :no_chance(id, name) {
+    any entry in log {
+      entry.id == id
+        and policy(entry.situation, entry.options) == name
+        and not scoring.had_chance(entry, name)
+    }
+  }
+
   scoring.of_picks(log, log.map(entry => policy(entry.situation, entry.options)), unreported)
 }
 
@@ -323,5 +339,17 @@ pub fn score_random<E>(
   policy: fn([F64], [Option]) -> Lottery fails E,
   unreported: Unreported = :refuse,
 ) -> Score fails ScoreError | E {
+  claim if succeeds {
+    every entry in log {
+      scoring.is_covered(entry, policy(entry.situation, entry.options))
+    }
+  }
+
+  claim if fails :no_chance(_, _) or fails :wrong_lottery_size(_) {
+    any entry in log {
+      not scoring.is_covered(entry, policy(entry.situation, entry.options))
+    }
+  }
+
   scoring.of_lotteries(log, log.map(entry => policy(entry.situation, entry.options)), unreported)
 }

@@ -54,7 +54,8 @@ internal fn of_picks(log: [Decision], picks: [Text], unreported: Unreported) -> 
   summarize(log, weights, unreported)
 }
 
-spec fn had_chance(entry: Decision, name: Str) -> Bool {
+// Whether an eligible option had this name, and a probability above 0.
+internal spec fn had_chance(entry: Decision, name: Str) -> Bool {
   any at, option in entry.options { option.name == name and entry.lottery.tickets[at] > 0 }
 }
 
@@ -85,7 +86,7 @@ internal fn of_lotteries(log: [Decision], lotteries: [Lottery], unreported: Unre
 }
 
 // Whether the log gave a chance to every option that the policy does.
-spec fn is_covered(entry: Decision, odds: Lottery) -> Bool {
+internal spec fn is_covered(entry: Decision, odds: Lottery) -> Bool {
   odds.tickets.size == entry.options.size
     and every at, count in odds.tickets { count == 0 or entry.lottery.tickets[at] > 0 }
 }

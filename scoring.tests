@@ -66,6 +66,29 @@ test "a policy that picks an option with no chance is refused" {
   expect score_random(log, (_, _) => Lottery.even(2), :skip) fails ScoreError.wrong_lottery_size(0)
 }
 
+test "a decision that had only one option still refuses another pick" {
+  log = [logged(0, [1, 1], 1, 1.0), logged(1, [1], 0, 1.0)]
+  expect score(log, (_, _) => "1") fails ScoreError.no_chance(1, "1")
+  expect score_random(log, (_, _) => Lottery.even(2)) fails ScoreError.wrong_lottery_size(1)
+}
+
+// The proofs don't cover a policy like this, which keeps state.
+test "a policy is asked once about each decision, in order, and is held to those answers" {
+  log = [logged(0, [1], 0, 1.0), logged(1, [1, 1, 1], 0, none), logged(2, [1, 0], 0, 1.0)]
+  var sizes = List<Int>()
+  expect score(log, (_, options) => {
+    sizes.push(options.size)
+    if sizes.size == 3 { "1" } else { "0" }
+  }, :skip) fails ScoreError.no_chance(2, "1")
+
+  expect score_random(log, (_, options) => {
+    sizes.push(options.size)
+    Lottery.even(options.size)
+  }, :skip) fails ScoreError.no_chance(2, "1")
+
+  expect sizes == [1, 3, 2, 1, 3, 2]
+}
+
 test "a decision with no reward is only skipped or filled in on request" {
   log = [logged(0, [1], 0, 6.0), logged(1, [1], 0, none)]
   expect score(log, (_, _) => "0") fails ScoreError.no_reward(1)
