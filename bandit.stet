@@ -149,6 +149,16 @@ pub fn Bandit.choose(edit self, situation: [F64], options: [Option]) -> Choice f
   // The lottery that's logged is the one that was drawn.
   claim before Decision.new(_, _, _, logged, chosen) { Lottery.draw(logged, _) returned chosen }
 
+  // It's drawn only once, since drawing until the answer suits would change the probabilities.
+  claim Lottery.draw.calls.size <= 1
+  claim before Lottery.draw(_, source) { identical(source, old @rng) }
+  claim every Lottery.draw(drawn, source) returned chosen {
+    @log.last() is some(entry)
+      and entry.lottery == drawn
+      and entry.chosen == chosen
+      and identical(source, @rng)
+  }
+
   claim identical(@model, old @model)
   claim if fails { identical(self, old self) }
 

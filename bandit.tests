@@ -78,6 +78,21 @@ test "it explores as often as its settings say" {
   expect not positions(1, Probability(0, 1), 200).has(0)
 }
 
+test "each of many options is chosen as often as the log says" {
+  var bandit = Bandit(Settings { ..small, exploration: Probability(499, 1000) }, 1)
+  options = List.filled_by(12, at => option("{at}", [F64(at % 4), 0.0]))
+  var wins = [0; 12]
+  for _ in 0..6000 { wins[bandit.choose([0.5], options).position] += 1 }
+
+  // Three options tie for best. Each count may be off by four standard deviations.
+  lottery = bandit.log[0].lottery
+  expect lottery.total == 36_000 and bandit.log.all(entry => entry.lottery == lottery)
+  for at, count in wins {
+    chance = lottery.probability(at).to_float()
+    expect F64(count).is_near(6000.0 * chance, 4.0 * (6000.0 * chance * (1.0 - chance)).sqrt())
+  }
+}
+
 test "the seed decides the choices" {
   always = Probability(1, 1)
   expect positions(1, always, 64) == positions(1, always, 64)

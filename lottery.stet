@@ -89,14 +89,26 @@ pub fn Lottery.probability(self, at: Int) -> Probability {
 internal fn Lottery.draw(self, edit rng: random.Rng) -> Int {
   claim 0 <= result < @tickets.size and @tickets[result] > 0
 
+  // One ticket is drawn from all of them, and its holder wins.
+  claim random.Rng.below.calls.size == 1
+  claim last random.Rng.below(_, size) returned ticket and size == @total and @holds(result, ticket)
+
+  // The ticket comes from the caller's generator, which moves on, so the next one isn't the same.
+  claim before random.Rng.below(source, _) { identical(source, old rng) }
+  claim every random.Rng.below(source, _) returned _ { identical(source, rng) }
+
   @holder(rng.below(@total))
 }
 
-// The tickets are numbered from 0, through each option in turn.
+// The tickets are numbered from 0, through each option in turn. So each option holds exactly as
+// many of the numbers below the total as it has tickets.
+spec fn Lottery.holds(self, at: Int, ticket: Int) -> Bool {
+  0 <= at < @tickets.size and 0 <= ticket - @tickets[..at].sum() < @tickets[at]
+}
+
 fn Lottery.holder(self, ticket: Int) -> Int {
   require 0 <= ticket < @total
-  claim 0 <= result < @tickets.size
-  claim @tickets[..result].sum() <= ticket < @tickets[..result].sum() + @tickets[result]
+  claim @holds(result, ticket)
 
   var at = 0, left = ticket
   while left >= @tickets[at] {

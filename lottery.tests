@@ -41,3 +41,14 @@ test "draws come up as often as their probabilities say" {
   for at, count in lottery.tickets { expect (wins[at] - 2000 * count).abs() < 260 }
   expect wins[1] == 0
 }
+
+// A draw that used only some of the tickets, or too few bits, would miss here.
+test "draws reach all of a large lottery" {
+  tenth = each(101, 1 << 20, 1 << 40, Int.max_value() / 10)
+  lottery = Lottery.of([tenth, 7 * tenth, 0, 2 * tenth]) else panic("these are valid")
+  var rng = random.new(2), wins = [0; 4]
+  for _ in 0..20_000 { wins[lottery.draw(edit rng)] += 1 }
+
+  for at, expected in [2000, 14_000, 0, 4000] { expect (wins[at] - expected).abs() < 260 }
+  expect wins[2] == 0
+}
