@@ -9,6 +9,8 @@ fn numbered(size: Size) -> List<Option> {
 }
 
 fn logged(id: Int, tickets: [Int], chosen: Int, reward: F64?) -> Decision {
+  require 0 <= chosen < tickets.size, tickets[chosen] > 0
+
   var entry = Decision(id, [], numbered(tickets.size), lottery(tickets), chosen)
   if reward is some(value) { entry.set_reward(value) }
   entry
@@ -97,6 +99,22 @@ test "a decision with no reward is only skipped or filled in on request" {
   filling = score(log, (_, _) => "0", :count_as(2.0))
   expect filling.mean == 4.0 and filling.decisions == 2
   expect score(log, (_, _) => "0", :count_as(F64.nan())) fails ScoreError.not_finite
+}
+
+test "a policy with probabilities treats a missing reward the same way, and weights its filler" {
+  log = [logged(0, [1, 1], 0, 6.0), logged(1, [1, 3], 0, none)]
+  expect score_random(log, (_, _) => lottery([1, 0])) fails ScoreError.no_reward(1)
+  expect score_random(log, (_, _) => lottery([1, 0]), :skip).mean == 2.0 * 6.0
+  expect score_random(log, (_, _) => lottery([1, 0]), :count_as(2.0)).mean
+    == (2.0 * 6.0 + 4.0 * 2.0) / 2.0
+}
+
+test "a rare choice gets its whole weight" {
+  total = each(1000, 1 << 40, Int.max_value())
+  log = [logged(0, [1, total - 1], 0, 1.0)]
+  expect score(log, (_, _) => "0").mean == F64(total)
+  expect score_random(log, (_, _) => Lottery.even(2)).mean == F64(total) / 2.0
+  expect score_random(log, (_, _) => log[0].lottery).mean == 1.0
 }
 
 test "a score that would mean nothing is refused" {
