@@ -340,6 +340,11 @@ pub fn score<E>(
     }
   }
 
+  claim if succeeds { scoring.counts_decisions(result, log, unreported) }
+  claim if fails :no_reward(_) {
+    unreported is :refuse and log.any(entry => entry.reward is none)
+  }
+
   scoring.of_picks(log, log.map(entry => policy(entry.situation, entry.options)), unreported)
 }
 
@@ -359,6 +364,11 @@ pub fn score_random<E>(
     any entry in log {
       not scoring.is_covered(entry, policy(entry.situation, entry.options))
     }
+  }
+
+  claim if succeeds { scoring.counts_decisions(result, log, unreported) }
+  claim if fails :no_reward(_) {
+    unreported is :refuse and log.any(entry => entry.reward is none)
   }
 
   scoring.of_lotteries(log, log.map(entry => policy(entry.situation, entry.options)), unreported)

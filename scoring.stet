@@ -109,9 +109,22 @@ fn weight(entry: Decision, tickets: Int, total: Int) -> F64 {
   F64(i128(tickets) * entry.lottery.total) / F64(i128(total) * entry.lottery.tickets[entry.chosen])
 }
 
+// Whether a score counts every decision, unless the caller asked to skip those with no reward, and
+// hasn't made up a reward unasked.
+internal spec fn counts_decisions(score: Score, log: [Decision], unreported: Unreported) -> Bool {
+  rewarded = log.count(entry => entry.reward is not none)
+  match unreported {
+    :refuse => score.decisions == rewarded == log.size
+    :skip => score.decisions == rewarded
+    :count_as(_) => score.decisions == log.size
+  }
+}
+
 fn summarize(log: [Decision], all_weights: [F64], unreported: Unreported) -> Score {
   proved require all_weights.size == log.size
   claim succeeds or fails :no_reward(_) or fails :no_evidence or fails :not_finite
+  claim if succeeds { counts_decisions(result, log, unreported) }
+  claim (fails :no_reward(_)) == (unreported is :refuse and log.any(entry => entry.reward is none))
 
   var weights = List<F64>(), weighted_rewards = List<F64>()
   for at, entry in log {
