@@ -44,6 +44,57 @@ test "features that would swamp the fit with rounding are refused" {
   _ = Bandit(Settings { ..small, regularization: 4.0 }, 1).lottery([-2e12], pair())
 }
 
+// Each regularization is given with the limit that the README states for it.
+test "the limit on features goes by the square root of the regularization" {
+  (regularization, limit) = each((1e-12, 1e6), (0.01, 1e11), (1.0, 1e12), (4.0, 2e12), (1e8, 1e16))
+  bandit = Bandit(Settings { situation_size: 2, option_size: 2, regularization }, 1)
+
+  // The share of the limit is in the situation, in an option, or in their product.
+  (share, is_allowed) = each((0.999_999, true), (1.000_001, false))
+  large = each(1.0, -1.0) * share * limit
+  (x, y) = each((large, 0.0), (0.0, large), (large, 0.5), (0.5, large), (large / 8.0, -8.0))
+  situation: List<F64> = each([x, 0.25], [0.25, x])
+  odd = option("odd", each([y, 0.25], [0.25, y]))
+  options = each([odd] + pair(), pair() + [odd])
+  if is_allowed {
+    expect bandit.lottery(situation, options) succeeds
+  } else {
+    expect bandit.lottery(situation, options) fails :too_large
+  }
+}
+
+test "the model's constant counts as a feature of 1" {
+  expect Bandit(Settings { ..small, regularization: 1e-23 }, 1).lottery([0.0], pair()) succeeds
+  expect Bandit(Settings { ..small, regularization: 1e-25 }, 1)
+    .lottery([0.0], [option("a", [0.0, 0.0])]) fails :too_large
+}
+
+// This is what the limit is for, so it finds the largest features that are accepted by trying them.
+test "the fit is still right with the largest features that are accepted" {
+  settings = Settings {
+    ..small,
+    regularization: each(1e-8, 1.0, 1e8),
+    exploration: Probability(1, 1),
+  }
+
+  var bandit = Bandit(settings, 1), world = random.new(4), size = 1.0
+  while accepts(bandit, 2.0 * size) { size *= 2.0 }
+
+  for _ in 0..2000 {
+    x = world.float()
+    choice = bandit.choose([x * size], pair())
+    bandit.report(choice.id, if choice.name == "a" { 3.0 * x } else { -x })
+  }
+
+  estimates = bandit.estimates([0.5 * size], pair())
+  expect estimates[0].expected.is_near(1.5, 1e-3) and estimates[1].expected.is_near(-0.5, 1e-3)
+}
+
+fn accepts(bandit: Bandit, x: F64) -> Bool {
+  _ = bandit.lottery([x], pair()) catch _ { return false }
+  true
+}
+
 test "settings that overflow are refused and not rounded" {
   expect Bandit(Settings { ..small, optimism: F64.max_value() }, 1)
     .lottery([1.0], pair()) fails :overflow
