@@ -121,6 +121,10 @@ pub fn one_hot(at: Int, size: Size) -> List<F64> {
 
 // Chooses one of the options, which are those that are eligible now, and logs the decision.
 pub fn Bandit.choose(edit self, situation: [F64], options: [Option]) -> Choice fails RequestError {
+  // A bad request is always refused, and a good one only if the arithmetic would overflow.
+  claim (old self).is_valid_request(situation, options)
+    == (succeeds or fails :overflow or fails :too_many_tickets)
+
   // Only an eligible option is chosen.
   claim if succeeds {
     0 <= result.position < options.size and result.name == options[result.position].name
@@ -247,10 +251,21 @@ pub spec fn Bandit.is_open(self, id: Int) -> Bool {
 // Whether this decision has been made, and is no longer waiting.
 pub spec fn Bandit.is_closed(self, id: Int) -> Bool { 0 <= id < @next_id and not @is_open(id) }
 
+// Whether there's an option to choose, each has its own name, and the features are usable.
+pub spec fn Bandit.is_valid_request(self, situation: [F64], options: [Option]) -> Bool {
+  options.size > 0
+    and request.have_own_names(options)
+    and situation.size == @settings.situation_size
+    and (every option in options { option.features.size == @settings.option_size })
+    and request.are_finite(situation, options)
+    and request.are_in_scale(situation, options, @settings.regularization)
+}
+
 // Returns what the bandit now believes about each option, in the same order.
 pub fn Bandit.estimates(self, situation: [F64], options: [Option]) -> List<Estimate>
     fails RequestError {
   claim if succeeds { result.size == options.size > 0 }
+  claim @is_valid_request(situation, options) == (succeeds or fails :overflow)
 
   @check_request(situation, options)
   outlook = @model.outlook(situation)
@@ -261,6 +276,8 @@ pub fn Bandit.estimates(self, situation: [F64], options: [Option]) -> List<Estim
 
 // Returns the probabilities with which the bandit would now choose among these options.
 pub fn Bandit.lottery(self, situation: [F64], options: [Option]) -> Lottery fails RequestError {
+  claim @is_valid_request(situation, options)
+    == (succeeds or fails :overflow or fails :too_many_tickets)
   claim if succeeds { result.tickets.size == options.size }
   claim if succeeds and @settings.exploration.numerator > 0 {
     every count in result.tickets { count > 0 }
@@ -297,12 +314,9 @@ fn are_highest(values: [F64]) -> List<Bool> {
 }
 
 fn Bandit.check_request(self, situation: [F64], options: [Option]) {
-  claim if succeeds {
-    situation.size == @settings.situation_size
-      and options.size > 0
-      and request.repeated_name(options) is none
-      and every option in options { option.features.size == @settings.option_size }
-  }
+  claim succeeds == @is_valid_request(situation, options)
+  claim never fails :overflow
+  claim never fails :too_many_tickets
 
   if situation.size != @settings.situation_size {
     fail RequestError.wrong_situation_size(@settings.situation_size, situation.size)

@@ -37,8 +37,37 @@ pub RequestError is Shown {
   }
 }
 
+internal spec fn are_finite(situation: [F64], options: [Option]) -> Bool {
+  (every x in situation { x.is_finite() }) and every option in options {
+    every y in option.features { y.is_finite() }
+  }
+}
+
+// Whether no feature, and no product of a situation's and an option's, is over the README's limit.
+internal spec fn are_in_scale(situation: [F64], options: [Option], regularization: F64) -> Bool {
+  every option in options {
+    not (largest_of(option.features) > 1e12 * regularization.sqrt() / largest_of(situation))
+  }
+}
+
+spec fn largest_of(features: [F64]) -> F64 {
+  last = features.last() else return 1.0
+  before = largest_of(features[..features.size - 1])
+  if last.abs() > before { last.abs() } else { before }
+}
+
+internal spec fn have_own_names(options: [Option]) -> Bool {
+  every i in 0..options.size {
+    every j in 0..i { options[i].name != options[j].name }
+  }
+}
+
 // Fails if a feature isn't finite, or is too large to fit accurately.
 internal fn check_scale(situation: [F64], options: [Option], regularization: F64) {
+  claim succeeds
+    == (are_finite(situation, options) and are_in_scale(situation, options, regularization))
+  claim succeeds or fails :not_finite or fails :too_large
+
   limit = max_scale * regularization.sqrt() / magnitude(situation)
   for option in options {
     if magnitude(option.features) > limit { fail RequestError.too_large }
@@ -47,8 +76,16 @@ internal fn check_scale(situation: [F64], options: [Option], regularization: F64
 
 // The size of the largest feature, counting the constant 1 that the model adds.
 fn magnitude(features: [F64]) -> F64 {
+  claim if features.all(feature => feature.is_finite()) {
+    succeeds and identical(result, largest_of(features))
+  } else {
+    fails :not_finite
+  }
+
   var largest = 1.0
-  for feature in features {
+  for at, feature in features {
+    invariant identical(largest, largest_of(features[..at]))
+
     if not feature.is_finite() { fail RequestError.not_finite }
     if feature.abs() > largest { largest = feature.abs() }
   }
@@ -57,8 +94,17 @@ fn magnitude(features: [F64]) -> F64 {
 }
 
 internal fn repeated_name(options: [Option]) -> Str? {
+  claim (result is none) == have_own_names(options)
+
   var seen = Set<Str>()
-  for option in options {
+  for at, option in options {
+    invariant every name in seen {
+      any j in 0..at { options[j].name == name }
+    }
+
+    invariant every j in 0..at { seen.has(options[j].name) }
+    invariant have_own_names(options[..at])
+
     if seen.has(option.name) { return option.name }
     seen.add(option.name)
   }
