@@ -21,6 +21,9 @@ pub type Decision {
   claim request.repeated_name(@options) is none
   // The chosen option was eligible, and had a chance.
   claim 0 <= @chosen < @options.size and @lottery.tickets[@chosen] > 0
+  // Nothing that the model would learn from, or a score add up, is NaN or infinite.
+  claim request.are_finite(@situation, @options)
+  claim if @reward is some(reward) { reward.is_finite() }
 
 // A reader checks the claims above, and the lottery's, so it refuses a record that breaks them.
 pub Decision is Json { is_saved = true }
@@ -36,12 +39,13 @@ internal fn Decision.new(
   proved require lottery.tickets.size == options.size
   proved require request.repeated_name(options) is none
   proved require 0 <= chosen < options.size and lottery.tickets[chosen] > 0
+  proved require request.are_finite(situation, options)
 
   Decision { id, situation: copy situation, options: copy options, lottery, chosen }
 }
 
 internal fn Decision.set_reward(edit self, reward: F64) {
-  proved require @reward is none
+  proved require @reward is none and reward.is_finite()
 
   @reward = reward
 }

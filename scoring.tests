@@ -9,7 +9,7 @@ fn numbered(size: Size) -> List<Option> {
 }
 
 fn logged(id: Int, tickets: [Int], chosen: Int, reward: F64?) -> Decision {
-  require 0 <= chosen < tickets.size, tickets[chosen] > 0
+  require 0 <= chosen < tickets.size, tickets[chosen] > 0, (reward else 0.0).is_finite()
 
   var entry = Decision(id, [], numbered(tickets.size), lottery(tickets), chosen)
   if reward is some(value) { entry.set_reward(value) }

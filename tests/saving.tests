@@ -62,6 +62,17 @@ test "a record that breaks the log's rules is refused" {
   expect json.try_decode<Decision>(record.replace(sound, broken)) is none
 }
 
+const non_numbers: List<Text> = [`"NaN"`, `"Infinity"`, `"-Infinity"`]
+
+test "a record with a NaN or an infinity is refused" {
+  (sound, pattern) = each(("[0.5]", "[?]"), ("[1]", "[?]"), ("[2]", "[?]"), ("2.5", "?"))
+  expect json.try_decode<Decision>(record.replace(sound, pattern.replace("?", "3"))) is not none
+
+  odd = non_numbers[each(0..non_numbers.size)]
+  expect json.try_decode<F64>(odd) is some(number) and not number.is_finite()
+  expect json.try_decode<Decision>(record.replace(sound, pattern.replace("?", odd))) is none
+}
+
 test "a saved bandit that breaks its rules is refused" {
   saved = json.encode(played(3))
   (sound, broken) = each(
