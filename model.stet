@@ -34,6 +34,14 @@ pub type Model {
 }
   claim @weights.size == (@situation_size + 1) * (@option_size + 1) and @root.size == @weights.size
   claim every at, row in @root { row.size == at + 1 }
+  claim every weight in @weights { weight.is_finite() }
+
+  // R starts below 1e162, whatever the regularization, and its columns never get longer. The prover
+  // can't follow that through `hypot`. A reader checks this claim like the others, and the bound
+  // keeps out a damaged R that's finite now, but that a rotation could overflow.
+  tested claim every row in @root {
+    every item in row { item.abs() <= 1e200 }
+  }
 
 pub Model is Json, Bytes
 
@@ -42,6 +50,7 @@ pub fn Model.new(
   option_size: FeatureCount,
   regularization: F64,
 ) -> Model {
+  require regularization > 0.0
   claim result.situation_size == situation_size and result.option_size == option_size
   claim result.observations == 0
 

@@ -60,3 +60,24 @@ test "an update that would overflow changes nothing" {
   expect not model.learn([1e200], [], 1.0)
   expect model == before
 }
+
+// Any finite size, with the extremes as common as the middle.
+fn wild(edit rng: random.Rng) -> F64 {
+  size = [0.0, 5e-324, 1.0, F64.max_value(), 10.0.powi(rng.between(-300, 300))][rng.below(5)]
+  if rng.chance(0.5) { size } else { -size }
+}
+
+test "no finite input puts a NaN or an infinity in the model, or makes R grow" (seed: Int) {
+  var rng = random.new(seed)
+  regularization = max(wild(edit rng).abs(), 5e-324)
+  var model = Model(1, 1, regularization)
+  for _ in 0..30 {
+    before = model
+    if not model.learn([wild(edit rng)], [wild(edit rng)], wild(edit rng)) {
+      expect model == before
+    }
+
+    expect model.weights.all(weight => weight.is_finite())
+    expect model.root.all(row => row.all(item => item.abs() * regularization.sqrt() < 1.000_001))
+  }
+}

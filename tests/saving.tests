@@ -87,3 +87,45 @@ test "a saved bandit that breaks its rules is refused" {
   expect saved.contains(sound)
   expect json.try_decode<Bandit>(saved.replace(sound, broken)) is none
 }
+
+// Puts other text in place of the number that starts at `start`.
+fn with_number(saved: Str, start: Int, number: Str) -> Text {
+  size = saved[start..].find_in(ascii_set(",]}")) else panic("a number is inside something")
+  "{saved[..start]}{number}{saved[start + size..]}"
+}
+
+test "a saved bandit with a NaN or an infinity in place of any of its numbers is refused" {
+  saved = json.encode(played(3))
+  odd = non_numbers[each(0..non_numbers.size)]
+  var tried = 0
+  for at in 1..saved.size {
+    if ":[,".has(saved[at - 1]) and (saved[at].is_digit() or saved[at] == '-') {
+      expect json.try_decode<Bandit>(with_number(saved, at, odd)) is none
+      tried += 1
+    }
+  }
+
+  // The weights, the root, the situations, the options' features and the rewards are among them.
+  expect tried > 6 + 21 + 3 + 12 + 2
+}
+
+test "a saved bandit whose root could overflow is refused" {
+  saved = json.encode(played(3))
+  start = (saved.find_bytes(`"root":[[`) else panic("it has a root")) + `"root":[[`.size
+  expect json.try_decode<Bandit>(with_number(saved, start, "0.5")) is not none
+  expect json.try_decode<Bandit>(with_number(saved, start, "1.7e308")) is none
+}
+
+test "a bandit with the most extreme numbers that it accepts still reads back" {
+  regularization = each(5e-324, 1.0, F64.max_value())
+  var original = Bandit(Settings { situation_size: 1, option_size: 2, regularization }, 1)
+  if regularization >= 1.0 {
+    choice = original.choose([-1e12 * regularization.sqrt()], pair())
+    original.report(choice.id, F64.max_value())
+  }
+
+  saved = json.encode(original)
+  expect json.encode(json.decode<Bandit>(saved)) == saved
+  expect bytes.try_decode<Bandit>(bytes.encode(original)) is some(read)
+    and json.encode(read) == saved
+}
