@@ -150,7 +150,11 @@ pub fn Bandit.choose(edit self, situation: [F64], options: [Option]) -> Choice f
     @log.last() is some(entry) and every count in entry.lottery.tickets { count > 0 }
   }
 
-  // The lottery that's logged is the one that was drawn.
+  // The lottery that's logged is the one that `lottery` gives, and the one that was drawn.
+  claim if succeeds {
+    @log.last() is some(entry) and entry.lottery == (old self).lottery(situation, options)
+  }
+
   claim before Decision.new(_, _, _, logged, chosen) { Lottery.draw(logged, _) returned chosen }
 
   // It's drawn only once, since drawing until the answer suits would change the probabilities.
@@ -281,6 +285,15 @@ pub fn Bandit.lottery(self, situation: [F64], options: [Option]) -> Lottery fail
   claim if succeeds { result.tickets.size == options.size }
   claim if succeeds and @settings.exploration.numerator > 0 {
     every count in result.tickets { count > 0 }
+  }
+
+  // Each option gets an even share of the exploration, and those whose optimistic estimate is the
+  // highest get even shares of the rest.
+  claim if succeeds {
+    estimates = @estimates(situation, options)
+    hopes = estimates.map(estimate => estimate.expected + @settings.optimism * estimate.uncertainty)
+    is_best = hopes.map(hope => hopes.all(other => other <= hope))
+    result.is_shared_out(is_best, @settings.exploration)
   }
 
   hopes = @estimates(situation, options).map(estimate => @optimistic(estimate))

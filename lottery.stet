@@ -44,19 +44,7 @@ internal fn Lottery.favoring(is_favored: [Bool], exploration: Probability) -> Lo
   spec favored = is_favored.count(flag => flag)
 
   claim (result is none) == (exploration.denominator * size * favored > Int.max_value())
-  claim if result is some(lottery) {
-    lottery.tickets.size == size
-      and lottery.total == exploration.denominator * size * favored
-      and every at, count in lottery.tickets {
-        count
-          == exploration.numerator * favored
-            + if is_favored[at] {
-              (exploration.denominator - exploration.numerator) * size
-            } else {
-              0
-            }
-      }
-  }
+  claim if result is some(lottery) { lottery.is_shared_out(is_favored, exploration) }
 
   // Exploration leaves no option without a chance, however the counts divide.
   claim if result is some(lottery) and exploration.numerator > 0 {
@@ -75,6 +63,19 @@ internal fn Lottery.favoring(is_favored: [Bool], exploration: Probability) -> Lo
   }
 
   Lottery { tickets, total }
+}
+
+// Whether each option's probability is exploration / size, plus (1 - exploration) / favored if it's
+// one of the favored ones.
+internal spec fn Lottery.is_shared_out(self, is_favored: [Bool], exploration: Probability) -> Bool {
+  size = is_favored.size
+  favored = is_favored.count(flag => flag)
+  rest = exploration.denominator - exploration.numerator
+  @tickets.size == size
+    and @total == exploration.denominator * size * favored
+    and every at, count in @tickets {
+      count == exploration.numerator * favored + if is_favored[at] { rest * size } else { 0 }
+    }
 }
 
 // Returns the probability of the option at this position.
