@@ -95,6 +95,17 @@ pub type Bandit {
     }
   }
 
+  // A record that's in the log never changes, except to gain its reward.
+  claim every pub method {
+    every id: Int {
+      if (old self).decision(id) is some(before) and @decision(id) is some(after) {
+        after.is_later_version_of(before)
+      }
+    }
+  }
+
+  claim every pub method { identical(@settings, old @settings) }
+
 // A bandit that's saved and read back goes on exactly as it would have.
 pub Bandit is Json { is_saved = true }
 pub Bandit is Bytes
@@ -202,6 +213,7 @@ pub fn Bandit.report(edit self, id: Int, reward: F64) fails ReportError {
   }
 
   claim if fails { identical(self, old self) }
+  claim @next_id == old @next_id and identical(@rng, old @rng)
   claim every other: Int {
     other == id or identical(@decision(other), (old self).decision(other))
   }
@@ -225,6 +237,8 @@ pub fn Bandit.report(edit self, id: Int, reward: F64) fails ReportError {
 // Finds a decision in the log.
 pub fn Bandit.decision(self, id: Int) -> read Decision? {
   claim if result is some(entry) { entry.id == id }
+  claim (result is not none) == (@next_id - @log.size <= id < @next_id)
+  claim if result is some(entry) { identical(entry, @log[id - (@next_id - @log.size)]) }
 
   if id < @first_id() { none } else { @log.get(id - @first_id()) }
 }
@@ -236,6 +250,7 @@ pub fn Bandit.remove_before(edit self, id: Int) -> List<Decision> {
   claim identical(result + @log, old @log)
   claim result.all(entry => entry.id < id) and @log.all(entry => entry.id >= id)
   claim identical(@model, old @model) and @next_id == old @next_id
+  claim identical(@rng, old @rng)
 
   if id <= @first_id() { return [] }
   kept = @log.split_off(min(id, @next_id) - @first_id())

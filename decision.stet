@@ -50,6 +50,12 @@ internal fn Decision.set_reward(edit self, reward: F64) {
   @reward = reward
 }
 
+// Whether this is the same record as `earlier`, apart from a reward that has arrived since.
+internal spec fn Decision.is_later_version_of(self, earlier: Decision) -> Bool {
+  identical(self, Decision { ..earlier, reward: @reward })
+    and (earlier.reward is none or identical(@reward, earlier.reward))
+}
+
 // Returns the option that was chosen.
 pub fn Decision.option(self) -> read Option { @options[@chosen] }
 

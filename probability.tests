@@ -12,3 +12,10 @@ test "a probability reads back from its text" (part: u32, rest: u32) {
   probability = Probability(part, Int(part) + rest + 1)
   expect Probability.read("{probability}") == probability
 }
+
+test "a probability is in lowest terms, however it's spelled" (part: u16, rest: u16, factor: u32) {
+  whole = Int(part) + rest + 1
+  probability = Probability(Int(part) * (Int(factor) + 1), whole * (Int(factor) + 1))
+  expect probability == Probability(part, whole)
+  expect probability.numerator.gcd(probability.denominator) == 1
+}
