@@ -126,6 +126,10 @@ pub fn Bandit.new(settings: Settings, seed: i128) -> Bandit {
 // tell them apart. They also suit a situation that's one of a few kinds.
 pub fn one_hot(at: Int, size: Size) -> List<F64> {
   require 0 <= at < size
+  claim result.size == size
+  claim every other, feature in result {
+    feature == if other == at { 1.0 } else { 0.0 }
+  }
 
   List.filled_by(size, other => if other == at { 1.0 } else { 0.0 })
 }

@@ -147,7 +147,7 @@ test "each of many options is chosen as often as the log says" {
 test "the seed decides the choices" {
   always = Probability(1, 1)
   expect positions(1, always, 64) == positions(1, always, 64)
-  expect positions(1, always, 64) != positions(2, always, 64)
+  expect positions(1, always, 64) != positions(each(2, -1, 1 + (1 << 32)), always, 64)
 }
 
 test "a decision is learned from once" {

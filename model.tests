@@ -59,6 +59,10 @@ test "an update that would overflow changes nothing" {
   expect not model.learn([1.0], [], -F64.max_value())
   expect not model.learn([1e200], [], 1.0)
   expect model == before
+
+  // Here only the variance overflows, and the reward would be accepted but not learned from.
+  var fresh = Model(1, 0, 1.0)
+  expect not fresh.learn([1e200], [], 1.0)
 }
 
 // Any finite size, with the extremes as common as the middle.
