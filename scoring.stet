@@ -124,6 +124,7 @@ fn summarize(log: [Decision], all_weights: [F64], unreported: Unreported) -> Sco
   proved require all_weights.size == log.size
   claim succeeds or fails :no_reward(_) or fails :no_evidence or fails :not_finite
   claim if succeeds { counts_decisions(result, log, unreported) }
+  claim if succeeds { result.normalized_mean.is_finite() }
   claim (fails :no_reward(_)) == (unreported is :refuse and log.any(entry => entry.reward is none))
 
   var weights = List<F64>(), weighted_rewards = List<F64>()

@@ -123,10 +123,27 @@ test "a score that would mean nothing is refused" {
   expect score([logged(0, [1, 1], 0, F64.max_value())], (_, _) => "0") fails ScoreError.not_finite
 }
 
+test "a score is refused if only its error would overflow" {
+  log = [logged(0, [1], 0, 1e200), logged(1, [1], 0, -1e200)]
+  expect score(log, (_, _) => "0") fails ScoreError.not_finite
+}
+
+test "a policy that only just could have made a logged choice is scored" {
+  found = score_random([logged(0, [1, 1], 0, 3.0)], (_, _) => lottery([1, (1 << 62) - 1]))
+  expect found.normalized_mean == 3.0 and found.mean == 6.0 / F64(1 << 62)
+}
+
+test "huge rewards that cancel don't swallow a small one" {
+  huge = each(1e20, -1e100)
+  log = [logged(0, [1], 0, huge), logged(1, [1], 0, 3.0), logged(2, [1], 0, -huge)]
+  expect score(log, (_, _) => "0").mean == 1.0
+}
+
 data Undecided {}
 
 test "a policy's own failure is passed on" {
   expect score([logged(0, [1], 0, 1.0)], (_, _) => fail Undecided {}) fails Undecided {}
+  expect score_random([logged(0, [1], 0, 1.0)], (_, _) => fail Undecided {}) fails Undecided {}
 }
 
 // The situation x is from -1 to 1. Option 0 pays x, and option 1 pays -x, with noise.
