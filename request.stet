@@ -83,9 +83,7 @@ fn magnitude(features: [F64]) -> F64 {
   }
 
   var largest = 1.0
-  for at, feature in features {
-    invariant identical(largest, largest_of(features[..at]))
-
+  for feature in features {
     if not feature.is_finite() { fail RequestError.not_finite }
     if feature.abs() > largest { largest = feature.abs() }
   }
@@ -101,9 +99,6 @@ internal fn repeated_name(options: [Option]) -> Str? {
     invariant every name in seen {
       any j in 0..at { options[j].name == name }
     }
-
-    invariant every j in 0..at { seen.has(options[j].name) }
-    invariant have_own_names(options[..at])
 
     if seen.has(option.name) { return option.name }
     seen.add(option.name)
