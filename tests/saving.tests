@@ -129,3 +129,29 @@ test "a bandit with the most extreme numbers that it accepts still reads back" {
   expect bytes.try_decode<Bandit>(bytes.encode(original)) is some(read)
     and json.encode(read) == saved
 }
+
+// This was written before the readers checked that numbers are finite.
+const first_save =
+  `{"settings":{"situation_size":1,"option_size":1,"regularization":1,"optimism":1,`
+    + `"exploration":"1/20"},"log":[{"id":0,"situation":[0.5],"options":[{"name":"a",`
+    + `"features":[1]},{"name":"b","features":[-0.5]}],"lottery":{"tickets":[39,1],"total":40},`
+    + `"chosen":0,"reward":2},{"id":1,"situation":[-2],"options":[{"name":"a","features":[1]},`
+    + `{"name":"b","features":[-0.5]}],"lottery":{"tickets":[39,1],"total":40},"chosen":0}],`
+    + `"next_id":2,"removed_rewards":0,"model":{"situation_size":1,"option_size":1,`
+    + `"observations":1,"weights":[0.5714285714285714,0.2857142857142857,0.5714285714285714,`
+    + `0.2857142857142857],"root":[[0.7071067811865475],[-0.2357022603955158,`
+    + `0.9428090415820635],[-0.3698001308168194,-0.1849000654084097,0.8320502943378437],`
+    + `[-0.14824986333222026,-0.07412493166611013,-0.14824986333222026,0.9636241116594315]]},`
+    + `"rng":[1008733316382633260,18125124148271158730,3007645610561007666,`
+    + `1914076553485535963]}`
+
+test "a save from the first version still reads, and goes on learning" {
+  var player = json.decode<Bandit>(first_save)
+  expect json.encode(player) == first_save
+
+  // One reward of 2, for terms whose squares add up to 2.5.
+  estimate = player.estimates([0.5], player.log[0].options)[0]
+  expect estimate.expected.is_near(2.0 * 2.5 / 3.5, 1e-15)
+  expect player.report(0, 1.0) fails :already_reported
+  expect player.report(1, 1.0) succeeds
+}
