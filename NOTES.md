@@ -10,11 +10,13 @@
 2. The probabilities in the log are exact fractions that sum to one, and are the ones that the choice was really drawn with.
 3. No decision is learned from twice, however often or late I report it.
 4. I never get a score for a policy that picks an option to which the log gave no chance.
-5. A call that's refused changes nothing, and a NaN or an infinity never gets into what has been learned.
+5. A call that's refused changes nothing, and a NaN or an infinity never gets into what has been learned or logged, even from a save.
 6. The estimates are those of a regularized linear fit to the rewards that I reported, and the highest optimistic estimate is the one that's favored.
 
 ## Other rules
 - Two options in one request can't have the same name, since a policy couldn't say which it meant.
+- The model's constant counts as a feature of 1 toward the limit on features, so with a regularization below 1e-24, every request is refused as too large.
+- A saved bandit is refused if an item of its model's root is over 1e200, which no real one reaches, since learning could then overflow it.
 - Optimistic estimates tie only if they're exactly equal, so rounding can split a tie. The logged probabilities are the true ones either way.
 - A request is refused if the exploration's denominator, times the number of options, times the number that tie for best, doesn't fit in an Int.
 - A policy's picks are checked against every decision that's passed for scoring, even one that's then skipped for having no reward.

@@ -81,17 +81,33 @@ With d = (situation_size + 1) × (option_size + 1), the model takes about 4d² b
 | 4 | 4 | 100,000 | 20 ms |
 
 ## What's proved
+**Choosing**
 - A choice is one of the options that you passed, and had a probability above 0.
-- A decision's probabilities are exact fractions that sum to one, and the log has the ones that the choice was drawn with. With any exploration, none of them is 0.
+- A decision's probabilities are exact fractions that sum to one. The exploration is shared evenly, and the rest goes evenly to the options whose optimistic estimate is highest. With any exploration, none of them is 0. That the estimates themselves are right is only tested.
+- The choice comes from a single draw among all the tickets of the lottery that's logged, and the bandit's generator then moves on. The proof stops at Stet's `random`, which is trusted to make each ticket equally likely.
+- A request is refused if it has no options, a repeated name, the wrong number of features, or a feature that isn't finite or is over the limit. Any other request can fail only with `:overflow` or `:too_many_tickets`. That ordinary ones don't get those is only tested.
+
+**Learning**
 - Whatever calls are made on a bandit, at most one reward is accepted for a decision. The model learns once from each, with that decision's situation and chosen option.
+- A finite reward for a decision that's waiting isn't refused as unknown, removed or repeated. That an ordinary one is accepted is only tested.
+- A decision in the log never changes, except to gain its reward.
 - A `choose` or a `report` that's refused changes nothing.
-- Given a policy's answers, scoring is refused if one could pick an option that the log gave no chance. A policy that the log covers never gets `:no_chance`. Collecting the answers from your function is only tested.
+- No feature or reward in the log, and no weight of the fit, is ever NaN or infinite. For the matrix behind the uncertainties, that's only tested.
+
+**Scoring**
+- `score` and `score_random` never give a score if your policy could pick an option that the log gave no chance. A policy that the log covers never gets `:no_chance`.
+- A score counts every decision, unless you ask to skip those with no reward. With `:refuse`, a missing reward means that there's no score.
+
+The proofs about scoring are for a policy whose answer depends only on what it's asked. One that keeps state or has effects is only tested.
 
 ## What's only tested
-- The fit and its uncertainty agree with a textbook ridge regression, the best optimistic estimate is favored, and the bandit learns.
-- Valid requests and rewards are accepted, and features that are too large or not finite are refused.
-- Options are drawn as often as their probabilities say.
-- The scores' arithmetic, including that `mean` is unbiased.
+- The fit and its uncertainty agree with a textbook ridge regression, for tiny and huge numbers and for wide models. The fit is still right at the limit on features and after a long run, and the bandit learns.
+- The matrix behind the uncertainties stays finite, on inputs of every size.
+- Options are drawn as often as their probabilities say, and a `Probability` is in lowest terms.
+- The scores' arithmetic agrees with the textbook's, for weights of every size and each way of treating a missing reward. `mean` is unbiased, and `:refuse` is the default.
 - A saved bandit goes on as the original would.
 
-The rules of a saved bandit or decision, such as that its probabilities sum to one, are checked as it's read. An argument outside its stated range, as in `Probability(3, 2)` or a regularization of 0, is a panic.
+## What's checked at run time
+The rules of a saved bandit or decision are checked as it's read, such as that its probabilities sum to one, and that it holds no NaN or infinity. A save has no checksum, so one whose numbers were changed to other finite ones may still read.
+
+An argument outside its stated range, as in `Probability(3, 2)` or a regularization of 0, is a panic.
