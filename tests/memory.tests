@@ -1,0 +1,21 @@
+// Checks that memory goes by what's held. A test fails if its isolated work goes over its limit.
+import bandit { Bandit, Decision, Option, Settings }
+import tasks
+
+// Keeps the last `window` decisions in the bandit, and collects the rest as they're handed over.
+// Returns how many decisions there are in all.
+fn archive(decisions: Int, window: Int, batch: Int) -> Int {
+  var player = Bandit(Settings { situation_size: 0, option_size: 0 }, 1)
+  var batches = List<List<Decision>>()
+  for round in 0..decisions {
+    _ = player.choose([], [Option { name: "only", features: [] }])
+    if round % batch == 0 { batches.push(player.remove_before(player.next_id - window)) }
+  }
+
+  batches.sum(removed => removed.size) + player.log.size
+}
+
+test "decisions that are handed over don't each hold as much memory as the whole log" {
+  limits = tasks.Limits { memory: 4 << 20 }
+  expect tasks.isolated(limits, () => archive(1000, window: 500, batch: 1)) == 1000
+}
