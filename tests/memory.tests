@@ -19,3 +19,15 @@ test "decisions that are handed over don't each hold as much memory as the whole
   limits = tasks.Limits { memory: 4 << 20 }
   expect tasks.isolated(limits, () => archive(1000, window: 500, batch: 1)) == 1000
 }
+
+type Count = Int where 1 <= it <= 300
+
+// One of these decisions takes about 250 bytes.
+test "memory goes by the number of decisions, however they're removed" (
+  window: Count,
+  batch: Count,
+) {
+  decisions = window + 300
+  limits = tasks.Limits { memory: 600 * decisions }
+  expect tasks.isolated(limits, () => archive(decisions, window, batch)) == decisions
+}
