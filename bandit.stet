@@ -258,7 +258,8 @@ pub fn Bandit.remove_before(edit self, id: Int) -> List<Decision> {
 
   if id <= @first_id() { return [] }
   kept = @log.split_off(min(id, @next_id) - @first_id())
-  removed = replace(edit @log, kept)
+  var removed = replace(edit @log, kept)
+  removed.shrink_to_fit()  // It has room for the whole log, and the caller may keep it.
   @removed_rewards += removed.count(entry => entry.reward is not none)
   removed
 }
