@@ -31,3 +31,14 @@ test "memory goes by the number of decisions, however they're removed" (
   limits = tasks.Limits { memory: 600 * decisions }
   expect tasks.isolated(limits, () => archive(decisions, window, batch)) == decisions
 }
+
+// The README gives 4d² bytes. The rest is for the weights, each row's list and the task itself.
+fn expect_stated_size(settings: Settings) {
+  d = (settings.situation_size + 1) * (settings.option_size + 1)
+  limits = tasks.Limits { memory: 4 * d * d + 200 * d + 4096 }
+  expect tasks.isolated(limits, () => Bandit(settings, 1).rewards_learned()) == 0
+}
+
+test "a wide model takes the memory that the README says" {
+  expect_stated_size(Settings { situation_size: 63, option_size: 31 })
+}
