@@ -42,3 +42,9 @@ fn expect_stated_size(settings: Settings) {
 test "a wide model takes the memory that the README says" {
   expect_stated_size(Settings { situation_size: 63, option_size: 31 })
 }
+
+type Features = Int where 0 <= it <= 30
+
+test "so does a model of any shape" (situation_size: Features, option_size: Features) {
+  expect_stated_size(Settings { situation_size, option_size })
+}
