@@ -61,7 +61,9 @@ pub fn Model.new(
     option_size,
     observations: 0,
     weights: List.filled(size, 0.0),
-    root: List.filled_by(size, at => List.filled(at, 0.0) + [diagonal]),
+    root: List.filled_by(size, row => {
+      List.filled_by(row + 1, column => if column == row { diagonal } else { 0.0 })
+    }),
   }
 }
 
