@@ -128,6 +128,11 @@ test "a score is refused if only its error would overflow" {
   expect score(log, (_, _) => "0") fails ScoreError.not_finite
 }
 
+test "tiny rewards don't make a score look certain" {
+  log = [logged(0, [1], 0, 1e-170), logged(1, [1], 0, -1e-170)]
+  expect score(log, (_, _) => "0").standard_error == 1e-170
+}
+
 test "a policy that only just could have made a logged choice is scored" {
   found = score_random([logged(0, [1, 1], 0, 3.0)], (_, _) => lottery([1, (1 << 62) - 1]))
   expect found.normalized_mean == 3.0 and found.mean == 6.0 / F64(1 << 62)
