@@ -155,3 +155,29 @@ test "a long log gets the textbook's score" {
   last = Row { id: 99, logged: [1, 0], wanted: [0, 1], chosen: 0, reward: 1.0 }
   expect_textbook_scores(rows + [last], :skip)
 }
+
+type Exponent = Int where -250 <= it <= 250
+
+// This reaches sizes where the textbook's own squares would underflow or overflow.
+test "a score is the same whatever unit the rewards are in" (seed: Int, exponent: Exponent) {
+  unit = 10.0.powi(exponent)
+  scaled = score_in(unit, seed)
+  converted = Score {
+    ..scaled,
+    mean: scaled.mean / unit,
+    standard_error: scaled.standard_error.map(error => error / unit),
+    normalized_mean: scaled.normalized_mean / unit,
+  }
+
+  expect_same(:scored(converted), :scored(score_in(1.0, seed)))
+}
+
+// Scores an even choice among the options that had a chance. The seed decides all but the unit.
+fn score_in(unit: F64, seed: Int) -> Score {
+  var rng = random.new(seed)
+  rows = List.filled_by(rng.between(1, 8), _ => random_row(edit rng, unit, (0.0, 0.0)))
+  bandit.score_random(List.filled_by(rows.size, at => decision(at, rows[at])), (situation, _) => {
+    Lottery.of(row_of(rows, situation).logged.map(count => min(count, 1)))
+      else panic("the chosen option had a chance")
+  })
+}
