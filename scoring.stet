@@ -34,7 +34,7 @@ pub ScoreError is Shown {
       :wrong_lottery_size(id) => "the policy's lottery doesn't match decision {id}'s options"
       :no_reward(id) => "decision {id} has no reward, so say how to treat unreported decisions"
       :no_evidence => "no scored decision made a choice that the policy could have made"
-      :not_finite => "the weighted rewards, or their squares, aren't finite"
+      :not_finite => "the weighted rewards, or their sums or differences, aren't finite"
     }
   }
 }
@@ -142,18 +142,33 @@ fn summarize(log: [Decision], all_weights: [F64], unreported: Unreported) -> Sco
   total_weight = math.exact_sum(weights)
   if total_weight == 0.0 { fail ScoreError.no_evidence }
 
-  count = F64(weights.size)
   total = math.exact_sum(weighted_rewards)
-  mean = total / count
-  squares = math.sum_of(weighted_rewards, term => (term - mean) * (term - mean))
+  mean = total / F64(weights.size)
+  standard_error = error_of_mean(weighted_rewards, mean)
   normalized_mean = total / total_weight
-  if not squares.is_finite() or not normalized_mean.is_finite() { fail ScoreError.not_finite }
+  if not mean.is_finite() or not normalized_mean.is_finite() { fail ScoreError.not_finite }
+  if standard_error is some(error) and not error.is_finite() { fail ScoreError.not_finite }
 
   Score {
     mean,
-    standard_error: if weights.size > 1 { (squares / (count - 1.0) / count).sqrt() } else { none },
+    standard_error,
     normalized_mean,
     decisions: weights.size,
     effective_decisions: total_weight * total_weight / math.dot(weights, weights),
   }
+}
+
+fn error_of_mean(terms: [F64], mean: F64) -> F64? {
+  if terms.size < 2 { return none }
+
+  // Squares of the deviations themselves could underflow or overflow, so they're measured in a unit
+  // near the largest. It's a power of two, so that dividing by it doesn't round.
+  var largest = F64.smallest_normal()
+  for term in terms { largest = max(largest, (term - mean).abs()) }
+  (_, exponent) = largest.frexp()
+  unit = 0.5.ldexp(exponent)
+
+  count = F64(terms.size)
+  squares = math.sum_of(terms, term => ((term - mean) / unit).powi(2))
+  unit * (squares / (count - 1.0) / count).sqrt()
 }

@@ -124,8 +124,14 @@ test "a score that would mean nothing is refused" {
 }
 
 test "a score is refused if only its error would overflow" {
-  log = [logged(0, [1], 0, 1e200), logged(1, [1], 0, -1e200)]
+  huge = F64.max_value()
+  log = [logged(0, [1], 0, huge), logged(1, [1], 0, -huge), logged(2, [1], 0, huge)]
   expect score(log, (_, _) => "0") fails ScoreError.not_finite
+}
+
+test "huge rewards are scored, though their squares would overflow" {
+  log = [logged(0, [1], 0, 1e200), logged(1, [1], 0, -1e200)]
+  expect score(log, (_, _) => "0").standard_error == 1e200
 }
 
 test "tiny rewards don't make a score look certain" {
