@@ -130,6 +130,15 @@ test "a bandit with the most extreme numbers that it accepts still reads back" {
     and json.encode(read) == saved
 }
 
+test "a saved bandit that runs out of ids refuses to choose, and still takes rewards" {
+  last = Int.max_value() - 1
+  saved = json.encode(played(0)).replace(`"next_id":0`, "\"next_id\":{last}")
+  var player = json.decode<Bandit>(saved)
+  expect player.choose([0.5], pair()).id == last
+  expect player.choose([0.5], pair()) fails :overflow
+  expect player.report(last, 1.0) succeeds
+}
+
 // This was written before the readers checked that numbers are finite.
 const first_save =
   `{"settings":{"situation_size":1,"option_size":1,"regularization":1,"optimism":1,`
