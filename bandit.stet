@@ -185,6 +185,9 @@ pub fn Bandit.choose(edit self, situation: [F64], options: [Option]) -> Choice f
   claim identical(@model, old @model)
   claim if fails { identical(self, old self) }
 
+  // Unlike the module's `must` line, this covers counters, which a save can set to anything.
+  claim never panics
+
   odds = @lottery(situation, options)
   position = odds.draw(edit @rng)
   entry = Decision(@next_id, situation, options, odds, position)
@@ -230,6 +233,8 @@ pub fn Bandit.report(edit self, id: Int, reward: F64) fails ReportError {
       and identical(taught, reward)
   }
 
+  claim never panics
+
   if id < 0 or id >= @next_id { fail :unknown_decision }
   edit entry = @log.get(id - @first_id()) else fail :removed
   if entry.reward is not none { fail :already_reported }
@@ -255,6 +260,7 @@ pub fn Bandit.remove_before(edit self, id: Int) -> List<Decision> {
   claim result.all(entry => entry.id < id) and @log.all(entry => entry.id >= id)
   claim identical(@model, old @model) and @next_id == old @next_id
   claim identical(@rng, old @rng)
+  claim never panics
 
   if id <= @first_id() { return [] }
   kept = @log.split_off(min(id, @next_id) - @first_id())
