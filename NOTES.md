@@ -17,6 +17,7 @@
 - Two options in one request can't have the same name, since a policy couldn't say which it meant.
 - The model's constant counts as a feature of 1 toward the limit on features, so with a regularization below 1e-24, every request is refused as too large.
 - A saved bandit is refused if an item of its model's root is over 1e200, which no real one reaches, since learning could then overflow it.
+- A bandit whose next id is the largest Int, which only a damaged save can bring about, refuses to choose with `:overflow`.
 - Optimistic estimates tie only if they're exactly equal, so rounding can split a tie. The logged probabilities are the true ones either way.
 - A request is refused if the exploration's denominator, times the number of options, times the number that tie for best, doesn't fit in an Int.
 - A policy's picks are checked against every decision that's passed for scoring, even one that's then skipped for having no reward.

@@ -92,6 +92,7 @@ With d = (situation_size + 1) × (option_size + 1), the model takes about 4d² b
 - A finite reward for a decision that's waiting isn't refused as unknown, removed or repeated. That an ordinary one is accepted is only tested.
 - A decision in the log never changes, except to gain its reward.
 - A `choose` or a `report` that's refused changes nothing.
+- `choose`, `report` and `remove_before` never panic, even on a bandit from a damaged save. That leaves out running out of memory.
 - No feature or reward in the log, and no weight of the fit, is ever NaN or infinite. For the matrix behind the uncertainties, that's only tested.
 
 **Scoring**

@@ -189,6 +189,7 @@ pub fn Bandit.choose(edit self, situation: [F64], options: [Option]) -> Choice f
   claim never panics
 
   odds = @lottery(situation, options)
+  if @next_id == Int.max_value() { fail RequestError.overflow }
   position = odds.draw(edit @rng)
   entry = Decision(@next_id, situation, options, odds, position)
   choice = Choice {

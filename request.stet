@@ -31,7 +31,7 @@ pub RequestError is Shown {
       :too_large =>
         "a feature, or a situation's times an option's, is over 1e12 times the square root of the "
           + "regularization, so scale the features down"
-      :overflow => "an estimate is too large for an F64"
+      :overflow => "an estimate is too large for an F64, or the next id for an Int"
       :too_many_tickets => "the probabilities don't fit in Ints, so use a simpler exploration"
     }
   }
