@@ -69,6 +69,12 @@ test "the model's constant counts as a feature of 1" {
     .lottery([0.0], [option("a", [0.0, 0.0])]) fails :too_large
 }
 
+test "a refusal that no smaller features could avoid says what would" {
+  bandit = Bandit(Settings { situation_size: 0, option_size: 0, regularization: 1e-25 }, 1)
+  advice = chances(bandit.lottery([], [option("a", [])])) catch e { "{e}" }
+  expect advice.contains("raise the regularization")
+}
+
 // This is what the limit is for, so it finds the largest features that are accepted by trying them.
 test "the fit is still right with the largest features that are accepted" {
   settings = Settings {
