@@ -49,7 +49,7 @@ demo/main.stet is a longer example, in which the eligible options vary. Build it
 | Setting | Default | Meaning |
 |-|-|-|
 | `situation_size`, `option_size` | | How many features each has. |
-| `regularization` | 1 | How strongly the weights are pulled toward 0. |
+| `regularization` | 1 | How strongly the weights are pulled toward 0. Below 1e-24, every request is refused. |
 | `optimism` | 1 | The optimistic estimate is `expected + optimism * uncertainty`. Use about the size of your rewards. |
 | `exploration` | `Probability(1, 20)` | This much is shared evenly among the eligible options, and the rest among those that tie for best. With 0, few other policies can be scored. |
 

@@ -30,7 +30,8 @@ pub RequestError is Shown {
       :not_finite => "a feature is NaN or infinite"
       :too_large =>
         "a feature, or a situation's times an option's, is over 1e12 times the square root of the "
-          + "regularization, so scale the features down"
+          + "regularization, so scale the features down or raise the regularization, which has to "
+          + "be at least 1e-24"
       :overflow => "an estimate is too large for an F64, or the next id for an Int"
       :too_many_tickets => "the probabilities don't fit in Ints, so use a simpler exploration"
     }
