@@ -82,14 +82,15 @@ With d = (situation_size + 1) × (option_size + 1), the model takes about 4d² b
 
 ## What's proved
 **Choosing**
+- A bandit starts with the settings and the seed that you gave it.
 - A choice is one of the options that you passed, and had a probability above 0.
 - A decision's probabilities are exact fractions that sum to one. The exploration is shared evenly, and the rest goes evenly to the options whose optimistic estimate is highest. With any exploration, none of them is 0. That the estimates themselves are right is only tested.
 - The choice comes from a single draw among all the tickets of the lottery that's logged, and the bandit's generator then moves on. The proof stops at Stet's `random`, which is trusted to make each ticket equally likely.
-- A request is refused if it has no options, a repeated name, the wrong number of features, or a feature that isn't finite or is over the limit. Any other request can fail only with `:overflow` or `:too_many_tickets`. That ordinary ones don't get those is only tested.
+- A request is refused if it has no options, a repeated name, the wrong number of features, or a feature that isn't finite or is over the limit. Any other request can fail only with `:overflow`, or with `:too_many_tickets` if the exploration's denominator times the square of the number of options doesn't fit in an Int. That ordinary ones don't get `:overflow` is only tested.
 
 **Learning**
 - Whatever calls are made on a bandit, at most one reward is accepted for a decision. The model learns once from each, with that decision's situation and chosen option.
-- A finite reward for a decision that's waiting isn't refused as unknown, removed or repeated. That an ordinary one is accepted is only tested.
+- A finite reward for a decision that's waiting can fail only with `:overflow`. That an ordinary one is accepted is only tested. `:already_reported` always means that the decision has a reward in the log.
 - A decision in the log never changes, except to gain its reward.
 - A `choose` or a `report` that's refused changes nothing.
 - `choose`, `report` and `remove_before` never panic, even on a bandit from a damaged save. That leaves out running out of memory.

@@ -112,6 +112,10 @@ pub Bandit is Bytes
 
 // The same seed and the same calls give the same choices.
 pub fn Bandit.new(settings: Settings, seed: i128) -> Bandit {
+  claim identical(result.settings, settings) and result.next_id == 0
+  claim identical(result.rng, random.new(seed))
+  claim before Model.new(_, _, regularization) { regularization == settings.regularization }
+
   Bandit {
     settings,
     log: [],
@@ -136,9 +140,12 @@ pub fn one_hot(at: Int, size: Size) -> List<F64> {
 
 // Chooses one of the options, which are those that are eligible now, and logs the decision.
 pub fn Bandit.choose(edit self, situation: [F64], options: [Option]) -> Choice fails RequestError {
-  // A bad request is always refused, and a good one only if the arithmetic would overflow.
+  // A bad request is always refused, and a good one is never called bad.
   claim (old self).is_valid_request(situation, options)
     == (succeeds or fails :overflow or fails :too_many_tickets)
+  claim if fails :too_many_tickets {
+    @settings.exploration.denominator * options.size * options.size > Int.max_value()
+  }
 
   // Only an eligible option is chosen.
   claim if succeeds {
@@ -212,6 +219,13 @@ pub fn Bandit.report(edit self, id: Int, reward: F64) fails ReportError {
   }
 
   claim if (old self).is_open(id) { succeeds or fails :not_finite or fails :overflow }
+
+  // The reason is the true one, since a caller who retries takes `:already_reported` for success.
+  claim (fails :unknown_decision) == not (0 <= id < old @next_id)
+  claim (fails :already_reported)
+    == ((old self).decision(id) is some(asked) and asked.reward is not none)
+  claim (fails :not_finite) == ((old self).is_open(id) and not reward.is_finite())
+
   claim if succeeds {
     reward.is_finite() and identical(@decision(id)?.reward, some(reward))
   }
@@ -309,6 +323,10 @@ pub fn Bandit.estimates(self, situation: [F64], options: [Option]) -> List<Estim
 pub fn Bandit.lottery(self, situation: [F64], options: [Option]) -> Lottery fails RequestError {
   claim @is_valid_request(situation, options)
     == (succeeds or fails :overflow or fails :too_many_tickets)
+  claim if fails :too_many_tickets {
+    @settings.exploration.denominator * options.size * options.size > Int.max_value()
+  }
+
   claim if succeeds { result.tickets.size == options.size }
   claim if succeeds and @settings.exploration.numerator > 0 {
     every count in result.tickets { count > 0 }
