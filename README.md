@@ -99,15 +99,17 @@ With d = (situation_size + 1) × (option_size + 1), the model takes about 4d² b
 **Scoring**
 - `score` and `score_random` never give a score if your policy could pick an option that the log gave no chance. A policy that the log covers never gets `:no_chance`.
 - A score counts every decision, unless you ask to skip those with no reward. With `:refuse`, a missing reward means that there's no score.
+- A score's two means and its error are never NaN or infinite. When scoring fails with `:not_finite` or `:no_evidence` is only tested.
 
-The proofs about scoring are for a policy whose answer depends only on what it's asked. One that keeps state or has effects is only tested.
+The proofs about scoring are for a policy whose answer depends only on what it's asked. One that can fail, keeps state or has effects is only tested.
 
 ## What's only tested
 - The fit and its uncertainty agree with a textbook ridge regression, for tiny and huge numbers and for wide models. The fit is still right at the limit on features and after a long run, and the bandit learns.
 - The matrix behind the uncertainties stays finite, on inputs of every size.
 - Options are drawn as often as their probabilities say, and a `Probability` is in lowest terms.
-- The scores' arithmetic agrees with the textbook's, for weights of every size and each way of treating a missing reward. `mean` is unbiased, and `:refuse` is the default.
+- The scores' arithmetic agrees with the textbook's, for weights of every size and each way of treating a missing reward. `mean` is unbiased, and `:refuse` is the default. A score is the same in any unit of reward from 1e-250 to 1e250.
 - A saved bandit goes on as the original would.
+- A new model takes the memory that's given under Speed, and removed decisions take only their own.
 
 ## What's checked at run time
 The rules of a saved bandit or decision are checked as it's read, such as that its probabilities sum to one, and that it holds no NaN or infinity. A save has no checksum, so one whose numbers were changed to other finite ones may still read.

@@ -412,6 +412,7 @@ pub fn score<E>(
     }
   }
 
+  claim if succeeds { scoring.is_finite(result) }
   claim if succeeds { scoring.counts_decisions(result, log, unreported) }
   claim if fails :no_reward(_) {
     unreported is :refuse and log.any(entry => entry.reward is none)
@@ -438,6 +439,7 @@ pub fn score_random<E>(
     }
   }
 
+  claim if succeeds { scoring.is_finite(result) }
   claim if succeeds { scoring.counts_decisions(result, log, unreported) }
   claim if fails :no_reward(_) {
     unreported is :refuse and log.any(entry => entry.reward is none)

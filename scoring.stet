@@ -120,11 +120,18 @@ internal spec fn counts_decisions(score: Score, log: [Decision], unreported: Unr
   }
 }
 
+// Whether both means and the error are finite.
+internal spec fn is_finite(score: Score) -> Bool {
+  score.mean.is_finite()
+    and score.normalized_mean.is_finite()
+    and (score.standard_error else 0.0).is_finite()
+}
+
 fn summarize(log: [Decision], all_weights: [F64], unreported: Unreported) -> Score {
   proved require all_weights.size == log.size
   claim succeeds or fails :no_reward(_) or fails :no_evidence or fails :not_finite
   claim if succeeds { counts_decisions(result, log, unreported) }
-  claim if succeeds { result.normalized_mean.is_finite() }
+  claim if succeeds { is_finite(result) }
   claim (fails :no_reward(_)) == (unreported is :refuse and log.any(entry => entry.reward is none))
 
   var weights = List<F64>(), weighted_rewards = List<F64>()
