@@ -70,6 +70,8 @@ A `Bandit` and a `Decision` can be saved with `json.encode` or `bytes.encode`. A
 
 Scoring fails with `:no_chance` if the policy could pick an option that had probability 0 in some decision, or wasn't eligible there. It fails with `:no_evidence` if the policy never agrees with a logged choice. It fails with `:no_reward` if a decision has none, unless you add `:skip` or `:count_as(0.0)` as the last argument. If you only report successes, use `:count_as(0.0)` here, but the bandit itself needs the zeros reported in order to learn.
 
+**Pass each decision only once.** One that's passed twice counts twice, so a log that's passed twice gets an error about 30% too small. Scoring doesn't compare ids, since the logs of several bandits can be scored together.
+
 ## Speed
 With d = (situation_size + 1) × (option_size + 1), the model takes about 4d² bytes, and a decision takes time in proportion to d², plus at most d × option_size for each option. These times are from test/large.stet, on one core. The first run's million decisions take about 650 MB, and 0.2 s to score.
 

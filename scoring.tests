@@ -37,6 +37,12 @@ test "a score matches one that's worked out by hand" {
   expect score(log[..1], (_, _) => "0").standard_error is none
 }
 
+test "a decision that's passed twice counts twice" {
+  hit = logged(0, [1], 0, 3.0)
+  twice = score([hit, logged(1, [1], 0, 0.0), hit], (_, _) => "0")
+  expect twice.decisions == 3 and twice.mean == 2.0
+}
+
 type Tickets = Int where 1 <= it <= 9
 type Arm { logged: Tickets, wanted: u8, reward: i8 }
 type Arms = List<Arm> where 1 <= it.size <= 6
