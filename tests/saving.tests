@@ -1,5 +1,6 @@
 import bandit { Bandit, Decision, Option, Settings, one_hot }
 import bytes
+import codec
 import json
 import random
 
@@ -163,4 +164,34 @@ test "a save from the first version still reads, and goes on learning" {
   expect estimate.expected.is_near(2.0 * 2.5 / 3.5, 1e-15)
   expect player.report(0, 1.0) fails :already_reported
   expect player.report(1, 1.0) succeeds
+}
+
+// These are one bandit, saved before there were skips or ranges. Decisions 0 and 1 were removed, 2
+// has its reward, and 3 is waiting.
+const older_json =
+  `{"settings":{"situation_size":0,"option_size":1,"regularization":1,"optimism":1,`
+    + `"exploration":"1/20"},"log":[{"id":2,"situation":[],"options":[{"name":"a",`
+    + `"features":[1]}],"lottery":{"tickets":[20],"total":20},"chosen":0,"reward":5},{"id":3,`
+    + `"situation":[],"options":[{"name":"a","features":[1]}],"lottery":{"tickets":[20],`
+    + `"total":20},"chosen":0}],"next_id":4,"removed_rewards":1,"model":{"situation_size":0,`
+    + `"option_size":1,"observations":2,"weights":[1.1999999999999997,1.2000000000000002],`
+    + `"root":[[0.5773502691896258],[-0.5163977794943222,0.7745966692414834]]},`
+    + `"rng":[17928649692400055157,15541052589837281271,2948846242091380515,6929072272838546467]}`
+
+const older_base64 =
+  "hqINDhMLPABu0dYp5WQfdfPruedbz/gf92fqjP3orNcfIy8alQho7CgfI9SMNYUCKWCFvRd+SaNPAMQT+AHiAAAA"
+    + "AAAA8D9EMS8yMADiAAAAAAAA8D8EogZCLyxL2F0re42D8+fiAAAAAAAAFEAAAvEAoQLfMEncQWHxAQAAAAAAAPA/"
+    + "gm0PLZZBFBTgAAPxAKEC3zBJ3EFh8QEAAAAAAADwP4JtDy2WQRQUhb0XuC4nQY1oAMQBYvEBHTOQRad54j/xAtr2"
+    + "1KJUhuC/SHI/9H7J6D/xAjIzMzMzM/M/NDMzMzMz8z8CAAE="
+
+test "an older save still knows which decisions were removed, and takes any reward" {
+  older_bytes = codec.from_base64(older_base64) else panic("it's base64")
+  var player = each(json.try_decode<Bandit>(older_json), bytes.try_decode<Bandit>(older_bytes))
+    else panic("it didn't read back")
+
+  expect player.report(each(0, 1), 1.0) fails :removed
+  expect player.report(2, 1.0) fails :already_reported
+  expect player.report(4, 1.0) fails :unknown_decision
+  expect player.report(3, -1000.0) succeeds
+  expect player.choose([], [Option { name: "a", features: [1.0] }]).id == 4
 }
