@@ -26,3 +26,37 @@ test "a late reward for a decision that a crash lost isn't learned for another" 
   expect player.rewards_learned() == 2
   expect estimates[0].expected.is_near(0.625, 1e-15) and estimates[1].expected.is_near(0.125, 1e-15)
 }
+
+// A report names a choice by its position among all that were handed out.
+type Event = choose | report(u8) | remove_oldest | save | crash
+type Events = List<Event> where it.size <= 40
+
+test "whenever it crashes, ids only rise, and a reward reaches only its own decision" (
+  events: Events,
+) {
+  var player = Bandit(settings, 1), saved = json.encode(player), ids = List<Int>()
+  for event in events {
+    // Each choice's option is named for the reward that it will get.
+    match event {
+      :choose => {
+        id = player.choose([], [Option { ..a, name: "{ids.size}" }]).id
+        expect ids.all(earlier => earlier < id)
+        ids.push(id)
+      }
+      :report(pick) => if ids.size > 0 {
+        at = Int(pick) % ids.size
+        is_waiting = player.log.any(entry => entry.option().name == "{at}" and entry.reward is none)
+        learned = player.rewards_learned()
+        player.report(ids[at], F64(at)) catch _ {}
+        expect player.rewards_learned() == if is_waiting { learned + 1 } else { learned }
+      }
+      :remove_oldest => if player.log.size > 0 { _ = player.remove_before(player.log[0].id + 1) }
+      :save => saved = json.encode(player)
+      :crash => player = restart(saved)
+    }
+
+    for entry in player.log {
+      if entry.reward is some(reward) { expect entry.option().name == "{reward}" }
+    }
+  }
+}
