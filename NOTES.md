@@ -1,7 +1,6 @@
 # Notes
 
 ## Open questions about the spec
-- **Should an id be safe across a crash?** Ids count from 0, so a bandit that's read from an older save gives some out again. A late reward for a lost decision is then learned for a different one. An id with a part that the caller changes at each start would be refused, but wouldn't be a plain counter.
 - **Should estimates that differ only by rounding tie?** They tie only if they're exactly equal, so a new bandit sometimes favors one of several one-hot options. The logged probabilities are the true ones either way. A tolerance would change the choices that a seed gives.
 
 ## Rules that must always hold
@@ -12,6 +11,7 @@
 5. A call that's refused changes nothing, and a NaN or an infinity never gets into what has been learned or logged, even from a save.
 6. The estimates are those of a regularized linear fit to the rewards that I reported, and the highest optimistic estimate is the one that's favored.
 7. A reward outside my range is never learned or logged.
+8. A bandit's ids only rise, and a reward is only ever learned for the decision that has its id. Across a restore, that needs me to skip past every id that I handed out.
 
 ## Other rules
 - The model keeps a weight for each pair of a situation's feature and an option's, as well as for each one alone.
@@ -22,7 +22,8 @@
 - Two options in one request can't have the same name, since a policy couldn't say which it meant.
 - The model's constant counts as a feature of 1 toward the limit on features, so with a regularization below 1e-24, every request is refused as too large.
 - A saved bandit is refused if an item of its model's root is over 1e200, which no real one reaches, since learning could then overflow it.
-- A bandit whose next id is the largest Int, which only a damaged save can bring about, refuses to choose with `:overflow`.
+- A bandit whose next id is the largest Int, which only a skip or a damaged save can bring about, refuses to choose with `:overflow`.
+- `remove_before` never passes an id that's still to come, so one that's skipped afterward is `:unknown_decision`. A negative id always is.
 - A request is refused if the exploration's denominator, times the number of options, times the number that tie for best, doesn't fit in an Int.
 - A policy's picks are checked against every decision that's passed for scoring, even one that's then skipped for having no reward.
 - Only a seed's low 64 bits count.

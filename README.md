@@ -45,6 +45,7 @@ demo/main.stet is a longer example, in which the eligible options vary. Build it
 | `lottery(situation, options)` | Returns the probabilities that `choose` would use now. |
 | `log`, `decision(id)` | The logged decisions. Each has its `situation`, `options`, `lottery`, `chosen` position and `reward`. |
 | `remove_before(id)` | Hands over older decisions, which then take no more rewards. The log grows until you call it. |
+| `skip_to(id)`, `next_id` | Sets, or reads, the next decision's id. A skip to below `next_id` fails with `:backward`. |
 
 | Setting | Default | Meaning |
 |-|-|-|
@@ -57,7 +58,22 @@ The model has a constant, a weight for each feature, and one for each pair of a 
 
 A `Lottery` keeps probabilities as whole `tickets` out of a `total`, and its `probability(position)` is a fraction in lowest terms.
 
-A `Bandit` and a `Decision` can be saved with `json.encode` or `bytes.encode`. A bandit that's read back knows only what had happened when it was saved, and gives out later ids again. So if ids can outlive a crash, save it before you hand them out. Ids don't say which bandit they came from.
+## Saving and restarting
+A `Bandit` and a `Decision` can be saved with `json.encode` or `bytes.encode`. A bandit that's read back knows only what had happened when it was saved. It would give out later ids again, and learn a lost decision's late reward for a new one. So before it chooses, skip to a number above any id that you could have handed out:
+
+```stet
+import json
+import my/bandit { Bandit }
+
+fn restart(saved: Str) -> Bandit {
+  var layouts = json.decode<Bandit>(saved)
+  layouts.skip_to(Clock.now().micros())
+  layouts
+}
+```
+The time in microseconds will do if the clock doesn't go back, and you average under a million decisions a second. Ids don't say which bandit they came from, so skip a new bandit too, if an earlier one may have crashed before its first save.
+
+The log, the fit and the choices to come stay as they were, and decisions that were waiting still take rewards. A reward for a skipped id fails with `:unknown_decision`, or with `:removed` once a later `remove_before` has passed it. Skips are saved, and their length costs neither time nor memory. They leave gaps in the ids, so to keep the last n decisions, take `remove_before`'s id from `log`, and not from `next_id - n`.
 
 ## Scoring another policy
 `score(log, policy)` takes a function from a situation and its options to an option's name. `score_random(log, policy)` takes one that returns a `Lottery`, such as `Lottery.even(options.size)`, `Lottery.of(tickets)` or a bandit's `lottery`. A policy that was fitted to the same log will score too well, so score it on other decisions.
@@ -94,8 +110,9 @@ With d = (situation_size + 1) × (option_size + 1), the model takes about 4d² b
 - Whatever calls are made on a bandit, at most one reward is accepted for a decision. The model learns once from each, with that decision's situation and chosen option.
 - A finite reward for a decision that's waiting can fail only with `:overflow`. That an ordinary one is accepted is only tested. `:already_reported` always means that the decision has a reward in the log.
 - A decision in the log never changes, except to gain its reward.
-- A `choose` or a `report` that's refused changes nothing.
-- `choose`, `report` and `remove_before` never panic, even on a bandit from a damaged save. That leaves out running out of memory.
+- A bandit's ids only rise, no two decisions in its log have the same one, and a skipped id never becomes a decision. A skip leaves the log, the fit and the generator alone, and fails only if it's backward. That ids stay safe across a crash is only tested, and depends on the number that you skip to.
+- A `choose`, a `report` or a `skip_to` that's refused changes nothing.
+- `choose`, `report`, `skip_to` and `remove_before` never panic, even on a bandit from a damaged save. That leaves out running out of memory.
 - No feature or reward in the log, and no weight of the fit, is ever NaN or infinite. For the matrix behind the uncertainties, that's only tested.
 
 **Scoring**
@@ -110,7 +127,7 @@ The proofs about scoring are for a policy whose answer depends only on what it's
 - The matrix behind the uncertainties stays finite, on inputs of every size.
 - Options are drawn as often as their probabilities say, and a `Probability` is in lowest terms.
 - The scores' arithmetic agrees with the textbook's, for weights of every size and each way of treating a missing reward. `mean` is unbiased, and `:refuse` is the default. A score is the same in any unit of reward from 1e-250 to 1e250.
-- A saved bandit goes on as the original would.
+- A saved bandit goes on as the original would, with its skips, and saves from earlier versions still read.
 - A new model takes the memory that's given under Speed, and removed decisions take only their own.
 
 ## What's checked at run time

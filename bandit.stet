@@ -65,19 +65,28 @@ pub ReportError is Shown {
   }
 }
 
+pub type SkipError = | backward
+
+pub SkipError is Shown {
+  fn text(self) -> Text { "that id is below the next one, and ids can only rise" }
+}
+
 pub type Bandit {
   pub readonly settings: Settings,
   // The decisions that haven't been removed, oldest first.
   pub readonly log: List<Decision>,
   // The id that the next decision will get.
   pub readonly next_id: Int,
+  // How many skipped ids `remove_before` has yet to pass.
+  skipped_ids: Int = 0,
   // How many of the removed decisions had a reward.
   removed_rewards: Int,
   model: Model,
   rng: random.Rng,
 }
-  claim @log.size <= @next_id and 0 <= @removed_rewards <= @next_id - @log.size
-  claim every at, entry in @log { entry.id == @next_id - @log.size + at }
+  claim @skipped_ids >= 0 and 0 <= @removed_rewards <= @next_id - @log.size - @skipped_ids
+  claim every entry in @log { @next_id - @log.size - @skipped_ids <= entry.id < @next_id }
+  claim have_rising_ids(@log)
   claim @model.situation_size == @settings.situation_size
   claim @model.option_size == @settings.option_size
   claim every entry in @log {
@@ -87,6 +96,14 @@ pub type Bandit {
 
   // The model has learned once for each decision that has a reward, and from nothing else.
   claim @model.observations == @removed_rewards + @log.count(entry => entry.reward is not none)
+
+  // Ids only rise, and one that was skipped or removed never becomes a decision.
+  claim every pub method { @next_id >= old @next_id }
+  claim every pub method {
+    every id: Int {
+      if id < old @next_id and (old self).decision(id) is none { @decision(id) is none }
+    }
+  }
 
   // A decision that has stopped waiting for its reward never waits again.
   claim every pub method {
@@ -106,8 +123,13 @@ pub type Bandit {
 
   claim every pub method { identical(@settings, old @settings) }
 
-// A bandit that's saved and read back goes on exactly as it would have.
-pub Bandit is Json { is_saved = true }
+// A bandit that's saved and read back goes on exactly as it would have. Its JSON only has
+// `skipped_ids` if there are some.
+pub Bandit is Json {
+  is_saved = true
+  omits_defaults = true
+}
+
 pub Bandit is Bytes
 
 // The same seed and the same calls give the same choices.
@@ -189,7 +211,7 @@ pub fn Bandit.choose(edit self, situation: [F64], options: [Option]) -> Choice f
       and identical(source, @rng)
   }
 
-  claim identical(@model, old @model)
+  claim identical(@model, old @model) and @first_id() == (old self).first_id()
   claim if fails { identical(self, old self) }
 
   // Unlike the module's `must` line, this covers counters, which a save can set to anything.
@@ -221,7 +243,10 @@ pub fn Bandit.report(edit self, id: Int, reward: F64) fails ReportError {
   claim if (old self).is_open(id) { succeeds or fails :not_finite or fails :overflow }
 
   // The reason is the true one, since a caller who retries takes `:already_reported` for success.
-  claim (fails :unknown_decision) == not (0 <= id < old @next_id)
+  spec is_removed = 0 <= id < (old self).first_id()
+
+  claim (fails :removed) == is_removed
+  claim (fails :unknown_decision) == ((old self).decision(id) is none and not is_removed)
   claim (fails :already_reported)
     == ((old self).decision(id) is some(asked) and asked.reward is not none)
   claim (fails :not_finite) == ((old self).is_open(id) and not reward.is_finite())
@@ -236,6 +261,7 @@ pub fn Bandit.report(edit self, id: Int, reward: F64) fails ReportError {
 
   claim if fails { identical(self, old self) }
   claim @next_id == old @next_id and identical(@rng, old @rng)
+  claim @first_id() == (old self).first_id()
   claim every other: Int {
     other == id or identical(@decision(other), (old self).decision(other))
   }
@@ -250,8 +276,9 @@ pub fn Bandit.report(edit self, id: Int, reward: F64) fails ReportError {
 
   claim never panics
 
-  if id < 0 or id >= @next_id { fail :unknown_decision }
-  edit entry = @log.get(id - @first_id()) else fail :removed
+  if 0 <= id < @first_id() { fail :removed }
+  at = @position(id) else fail :unknown_decision
+  edit entry = @log[at]
   if entry.reward is not none { fail :already_reported }
   if not reward.is_finite() { fail :not_finite }
   if not @model.learn(entry.situation, entry.option().features, reward) { fail :overflow }
@@ -261,10 +288,31 @@ pub fn Bandit.report(edit self, id: Int, reward: F64) fails ReportError {
 // Finds a decision in the log.
 pub fn Bandit.decision(self, id: Int) -> read Decision? {
   claim if result is some(entry) { entry.id == id }
-  claim (result is not none) == (@next_id - @log.size <= id < @next_id)
-  claim if result is some(entry) { identical(entry, @log[id - (@next_id - @log.size)]) }
+  claim (result is not none) == @log.any(entry => entry.id == id)
+  claim every entry in @log {
+    if entry.id == id { result is some(found) and identical(found, entry) }
+  }
 
-  if id < @first_id() { none } else { @log.get(id - @first_id()) }
+  @log[try @position(id)]
+}
+
+// Makes `id` the next decision's id. After restoring a save, call it with a number above any id
+// that could have been handed out, so that a lost decision's late reward isn't learned for a new
+// one.
+pub fn Bandit.skip_to(edit self, id: Int) fails SkipError {
+  claim fails == (id < old @next_id)
+  claim if succeeds { @next_id == id }
+  claim if id <= old @next_id { identical(self, old self) }
+
+  // The log, the fit and the choices to come stay as they were, and nothing becomes removed.
+  claim identical(@log, old @log) and identical(@model, old @model) and identical(@rng, old @rng)
+  claim every other: Int { identical(@decision(other), (old self).decision(other)) }
+  claim @first_id() == (old self).first_id()
+  claim never panics
+
+  if id < @next_id { fail :backward }
+  @skipped_ids += id - @next_id
+  @next_id = id
 }
 
 // Removes and returns the decisions whose ids are below `id`, to store elsewhere or to drop. What
@@ -275,10 +323,17 @@ pub fn Bandit.remove_before(edit self, id: Int) -> List<Decision> {
   claim result.all(entry => entry.id < id) and @log.all(entry => entry.id >= id)
   claim identical(@model, old @model) and @next_id == old @next_id
   claim identical(@rng, old @rng)
+
+  // It passes skipped ids too, but none that's still to come.
+  claim @first_id() == max((old self).first_id(), min(id, @next_id))
   claim never panics
 
   if id <= @first_id() { return [] }
-  kept = @log.split_off(min(id, @next_id) - @first_id())
+  proof ids_outpace_positions(@log)
+  count = @log.partition_point(entry => entry.id < id)
+  passed_ids = min(id, @next_id) - @first_id()
+  @skipped_ids -= passed_ids - count
+  kept = @log.split_off(count)
   var removed = replace(edit @log, kept)
   removed.shrink_to_fit()  // It has room for the whole log, and the caller may keep it.
   @removed_rewards += removed.count(entry => entry.reward is not none)
@@ -293,7 +348,7 @@ pub spec fn Bandit.is_open(self, id: Int) -> Bool {
   @decision(id) is some(entry) and entry.reward is none
 }
 
-// Whether this decision has been made, and is no longer waiting.
+// Whether this id was skipped, or its decision has been made and is no longer waiting.
 pub spec fn Bandit.is_closed(self, id: Int) -> Bool { 0 <= id < @next_id and not @is_open(id) }
 
 // Whether there's an option to choose, each has its own name, and the features are usable.
@@ -346,7 +401,40 @@ pub fn Bandit.lottery(self, situation: [F64], options: [Option]) -> Lottery fail
     else fail RequestError.too_many_tickets
 }
 
-fn Bandit.first_id(self) -> Int { @next_id - @log.size }
+// The lowest id that `remove_before` hasn't passed. Each from here to `next_id` is logged or
+// skipped.
+fn Bandit.first_id(self) -> Int { @next_id - @log.size - @skipped_ids }
+
+// Finds where a decision is in the log.
+fn Bandit.position(self, id: Int) -> Int? {
+  claim if result is some(at) { 0 <= at < @log.size and @log[at].id == id }
+  claim every at, entry in @log {
+    if entry.id == id { result == at }
+  }
+
+  proof ids_outpace_positions(@log)
+  if not (@first_id() <= id < @next_id) { return none }
+
+  // The ids since the last skip have no gaps, so their decisions need no search.
+  guess = @log.size - (@next_id - id)
+  if @log.get(guess)?.id == id { return guess }
+
+  at = @log.partition_point(entry => entry.id < id)
+  if @log.get(at)?.id == id { at } else { none }
+}
+
+// A reader tests this on each save, so it only compares neighbors.
+spec fn have_rising_ids(log: [Decision]) -> Bool {
+  every at in 1..log.size { log[at - 1].id < log[at].id }
+}
+
+// Two decisions' ids are at least as far apart as their positions.
+proof fn ids_outpace_positions(log: [Decision]) {
+  require have_rising_ids(log)
+  claim every j in 0..log.size {
+    every i in 0..=j { log[j].id - log[i].id >= j - i }
+  }
+}
 
 fn Bandit.optimistic(self, estimate: Estimate) -> F64 {
   estimate.expected + @settings.optimism * estimate.uncertainty

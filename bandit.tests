@@ -214,6 +214,7 @@ type Step =
   | choose(situation: Few, eligible: (Bool, Bool, Bool))
   | report(id: Few, reward: Few)
   | remove_before(Few)
+  | skip_to(Few)
 
 type Steps = List<Step> where it.size <= 40
 
@@ -227,7 +228,8 @@ fn offered(eligible: (Bool, Bool, Bool)) -> List<Option> {
 
 test "it follows a plain model through any calls" (steps: Steps, seed: Int) {
   var bandit = Bandit(Settings { ..small, regularization: 2.0, optimism: 1.5 }, seed)
-  var waiting = Map<Int, Sample>(), samples = List<Sample>(), made = 0, removed = 0
+  var waiting = Map<Int, Sample>(), samples = List<Sample>()
+  var logged = List<Int>(), next_id = 0, removed = 0
   for step in steps {
     match step {
       :choose(x, eligible) => {
@@ -239,8 +241,9 @@ test "it follows a plain model through any calls" (steps: Steps, seed: Int) {
         }
 
         choice = bandit.choose(situation, options)
-        expect choice.id == made
-        made += 1
+        expect choice.id == next_id
+        logged.push(next_id)
+        next_id += 1
         picked = options.first_where(offer => offer.name == choice.name) else panic("not eligible")
         waiting[choice.id] = Sample { situation, option: picked.features, reward: 0.0 }
         expect_best_is_favored(bandit.decision(choice.id) else panic("not logged"), samples)
@@ -249,24 +252,34 @@ test "it follows a plain model through any calls" (steps: Steps, seed: Int) {
         bandit.report(id, F64(reward))
         samples.push(Sample { ..sample, reward: F64(reward) })
       } else {
-        reason: ReportError = if id < 0 or id >= made {
-          :unknown_decision
-        } else if id < removed {
+        reason: ReportError = if logged.has(id) {
+          :already_reported
+        } else if 0 <= id < removed {
           :removed
         } else {
-          :already_reported
+          :unknown_decision
         }
 
         expect refusal(edit bandit, id) == reason
       }
       :remove_before(id) => {
-        _ = bandit.remove_before(id)
+        expect bandit.remove_before(id).map(entry => entry.id) == logged.filter(other => other < id)
+        logged.retain(other => other >= id)
         waiting.retain((other, _) => other >= id)
-        removed = max(removed, min(id, made))
+        removed = max(removed, min(id, next_id))
+      }
+      :skip_to(id) => if id < next_id {
+        expect bandit.skip_to(id) fails :backward
+      } else {
+        bandit.skip_to(id)
+        next_id = id
       }
     }
 
-    expect bandit.rewards_learned() == samples.size
+    expect bandit.rewards_learned() == samples.size and bandit.next_id == next_id
+    for id in -1..=next_id {
+      expect bandit.decision(id)?.id == logged.first_where(own => own == id)
+    }
   }
 
   for at, estimate in bandit.estimates([1.5], pair()) {

@@ -1,7 +1,11 @@
 // Rules about several calls. This file is only here for its proofs, and can't be imported.
 import ./bandit { Bandit, Option }
 
-pub type Call = choose(List<F64>, List<Option>) | report(Int, F64) | remove_before(Int)
+pub type Call =
+  | choose(List<F64>, List<Option>)
+  | report(Int, F64)
+  | remove_before(Int)
+  | skip_to(Int)
 
 // However many calls are made, and in whatever order, at most one reward is accepted for an id.
 pub fn count_accepted(edit learner: Bandit, id: Int, calls: [Call]) -> Int {
@@ -14,6 +18,7 @@ pub fn count_accepted(edit learner: Bandit, id: Int, calls: [Call]) -> Int {
     match call {
       :choose(situation, options) => _ = learner.choose(situation, options) catch _ { continue }
       :remove_before(other) => _ = learner.remove_before(other)
+      :skip_to(other) => learner.skip_to(other) catch _ { continue }
       :report(other, reward) => {
         learner.report(other, reward) catch _ { continue }
         if other == id { accepted += 1 }

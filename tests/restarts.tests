@@ -1,13 +1,19 @@
 // Checks that ids stay safe when a bandit is restored from a save that's out of date.
 import bandit { Bandit, Option, Settings, one_hot }
+import bytes
 import json
+import random
 
 const settings = Settings { situation_size: 0, option_size: 2 }
 const a = Option { name: "a", features: one_hot(0, 2) }
 const b = Option { name: "b", features: one_hot(1, 2) }
 
-// Starts again after a crash, as a service would.
-fn restart(saved: Str) -> Bandit { json.decode<Bandit>(saved) }
+// Starts again after a crash, as the README says to.
+fn restart(saved: Str, now: Int) -> Bandit {
+  var player = json.decode<Bandit>(saved)
+  player.skip_to(now)
+  player
+}
 
 test "a late reward for a decision that a crash lost isn't learned for another" {
   var player = Bandit(settings, 1)
@@ -15,8 +21,9 @@ test "a late reward for a decision that a crash lost isn't learned for another" 
   saved = json.encode(player)
   expect player.choose([], [a]).id == 1
 
-  player = restart(saved)
+  player = restart(saved, now: 1000)
   choice = player.choose([], [b])
+  expect choice.id == 1000
   expect player.report(1, 1.0) fails :unknown_decision
   expect player.decision(1) is none
   expect player.report(choice.id, 0.0) succeeds
@@ -27,6 +34,88 @@ test "a late reward for a decision that a crash lost isn't learned for another" 
   expect estimates[0].expected.is_near(0.625, 1e-15) and estimates[1].expected.is_near(0.125, 1e-15)
 }
 
+// Decisions 0 and 1000 have their rewards, and the ids between them were skipped.
+fn skipped_once() -> Bandit {
+  var player = Bandit(settings, 1)
+  _ = player.choose([], [a])
+  player.skip_to(1000)
+  player.report(player.choose([], [b]).id, 0.0)
+  player.report(0, 1.0)
+  player
+}
+
+test "a skip that doesn't go forward changes nothing" {
+  var player = skipped_once()
+  saved = json.encode(player)
+  expect player.skip_to(each(1000, -1, Int.min_value())) fails :backward
+  expect player.skip_to(1001) succeeds
+  expect json.encode(player) == saved
+}
+
+test "skips survive saving, and a skipped id is unknown until it's removed" {
+  var original = skipped_once()
+  original.skip_to(1_800_000_000_000_000)
+  var player = each(
+    json.try_decode<Bandit>(json.encode(original)),
+    bytes.try_decode<Bandit>(bytes.encode(original)),
+  ) else panic("it didn't read back")
+
+  expect player.choose([], [a]).id == 1_800_000_000_000_000
+  expect player.remove_before(500).map(entry => entry.id) == [0]
+  expect player.report(each(0, 499), 1.0) fails :removed
+  expect player.report(each(500, 1001), 1.0) fails :unknown_decision
+  expect player.report(1000, 1.0) fails :already_reported
+}
+
+test "a removal doesn't pass ids that are skipped after it" {
+  var player = skipped_once()
+  _ = player.remove_before(Int.max_value())
+  player.skip_to(2000)
+  expect player.report(1000, 1.0) fails :removed
+  expect player.report(each(1001, 1999), 1.0) fails :unknown_decision
+}
+
+test "a skip to the largest Int leaves no ids, and waiting decisions still take rewards" {
+  var player = skipped_once()
+  waiting = player.choose([], [a])
+  player.skip_to(Int.max_value())
+  expect player.choose([], [a]) fails :overflow
+  expect player.report(waiting.id, 1.0) succeeds
+  expect player.remove_before(Int.max_value()).size == 3
+}
+
+test "a save whose ids don't fit its skips is refused" {
+  saved = json.encode(skipped_once())
+  (sound, broken) = each(
+    (`"id":1000`, `"id":0`),
+    (`"id":1000`, `"id":1001`),
+    (`"id":0`, `"id":-1`),
+    (`"skipped_ids":999`, `"skipped_ids":998`),
+    (`"skipped_ids":999`, `"skipped_ids":1000`),
+    (`"skipped_ids":999`, `"skipped_ids":-9223372036854775808`),
+    (`"next_id":1001`, `"next_id":-9223372036854775808`),
+  )
+
+  expect saved.contains(sound)
+  expect json.try_decode<Bandit>(saved.replace(sound, broken)) is none
+}
+
+test "skips change neither the choices nor a policy's score" {
+  var steady = Bandit(settings, 1), skipper = Bandit(settings, 1), world = random.new(2)
+  for _ in 0..100 {
+    skipper.skip_to(skipper.next_id + 7)
+    ours = steady.choose([], [a, b])
+    theirs = skipper.choose([], [a, b])
+    expect theirs == bandit.Choice { ..ours, id: 8 * ours.id + 7 }
+
+    reward = world.float()
+    steady.report(ours.id, reward)
+    skipper.report(theirs.id, reward)
+  }
+
+  expect bandit.score(skipper.log, (_, _) => "a") == bandit.score(steady.log, (_, _) => "a")
+}
+
 // A report names a choice by its position among all that were handed out.
 type Event = choose | report(u8) | remove_oldest | save | crash
 type Events = List<Event> where it.size <= 40
@@ -35,7 +124,7 @@ test "whenever it crashes, ids only rise, and a reward reaches only its own deci
   events: Events,
 ) {
   var player = Bandit(settings, 1), saved = json.encode(player), ids = List<Int>()
-  for event in events {
+  for time, event in events {
     // Each choice's option is named for the reward that it will get.
     match event {
       :choose => {
@@ -52,7 +141,7 @@ test "whenever it crashes, ids only rise, and a reward reaches only its own deci
       }
       :remove_oldest => if player.log.size > 0 { _ = player.remove_before(player.log[0].id + 1) }
       :save => saved = json.encode(player)
-      :crash => player = restart(saved)
+      :crash => player = restart(saved, now: time)
     }
 
     for entry in player.log {
