@@ -1,7 +1,7 @@
 # Notes
 
 ## Open questions about the spec
-- **Should estimates that differ only by rounding tie?** They tie only if they're exactly equal, so a new bandit sometimes favors one of several one-hot options. The logged probabilities are the true ones either way. A tolerance would change the choices that a seed gives.
+None.
 
 ## Rules that must always hold
 1. Only an option that I said was eligible is ever chosen.
@@ -9,7 +9,7 @@
 3. No decision is learned from twice, however often or late I report it.
 4. I never get a score for a policy that picks an option to which the log gave no chance.
 5. A call that's refused changes nothing, and a NaN or an infinity never gets into what has been learned or logged, even from a save.
-6. The estimates are those of a regularized linear fit to the rewards that I reported, and the highest optimistic estimate is the one that's favored.
+6. The estimates are those of a regularized linear fit to the rewards that I reported. An option ties for best if its optimistic estimate falls short of the highest by at most 10⁻¹² × (|expected| + optimism × uncertainty), by its own figures. Options that tie for best get equal probabilities, and no other gets more than its share of the exploration.
 7. A reward outside my range is never learned or logged.
 8. A bandit's ids only rise, and a reward is only ever learned for the decision that has its id. Across a restore, that needs me to skip past every id that I handed out.
 

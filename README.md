@@ -54,6 +54,8 @@ demo/main.stet is a longer example, in which the eligible options vary. Build it
 | `optimism` | 1 | The optimistic estimate is `expected + optimism * uncertainty`. Use about the size of your rewards. |
 | `exploration` | `Probability(1, 20)` | This much is shared evenly among the eligible options, and the rest among those that tie for best. With 0, few other policies can be scored. |
 
+An option ties for best if its optimistic estimate falls short of the highest by at most 10⁻¹² × (|expected| + optimism × uncertainty), by its own figures, so that rounding doesn't pick a favorite.
+
 The model has a constant, a weight for each feature, and one for each pair of a situation's feature and an option's. It doesn't learn from names, so give options different features, by `one_hot` if they have no others. Features work best from about -1 to 1. A request is refused if a feature, or a pair's product, is over 10¹² × √regularization, since rounding would soon spoil the fit.
 
 A `Lottery` keeps probabilities as whole `tickets` out of a `total`, and its `probability(position)` is a fraction in lowest terms.
@@ -102,7 +104,7 @@ With d = (situation_size + 1) × (option_size + 1), the model takes about 4d² b
 **Choosing**
 - A bandit starts with the settings and the seed that you gave it.
 - A choice is one of the options that you passed, and had a probability above 0.
-- A decision's probabilities are exact fractions that sum to one. The exploration is shared evenly, and the rest goes evenly to the options whose optimistic estimate is highest. With any exploration, none of them is 0. That the estimates themselves are right is only tested.
+- A decision's probabilities are exact fractions that sum to one. The exploration is shared evenly, and the rest goes evenly to the options that tie for best, by the rule above in F64 arithmetic. With any exploration, none of them is 0. That the estimates themselves are right is only tested.
 - The choice comes from a single draw among all the tickets of the lottery that's logged, and the bandit's generator then moves on. The proof stops at Stet's `random`, which is trusted to make each ticket equally likely.
 - A request is refused if it has no options, a repeated name, the wrong number of features, or a feature that isn't finite or is over the limit. Any other request can fail only with `:overflow`, or with `:too_many_tickets` if the exploration's denominator times the square of the number of options doesn't fit in an Int. That ordinary ones don't get `:overflow` is only tested.
 
@@ -125,6 +127,7 @@ The proofs about scoring are for a policy whose answer depends only on what it's
 ## What's only tested
 - The fit and its uncertainty agree with a textbook ridge regression, for tiny and huge numbers and for wide models. The fit is still right at the limit on features and after a long run, and the bandit learns.
 - The matrix behind the uncertainties stays finite, on inputs of every size.
+- One-hot options that haven't been tried get the same chance.
 - Options are drawn as often as their probabilities say, and a `Probability` is in lowest terms.
 - The scores' arithmetic agrees with the textbook's, for weights of every size and each way of treating a missing reward. `mean` is unbiased, and `:refuse` is the default. A score is the same in any unit of reward from 1e-250 to 1e250.
 - A saved bandit goes on as the original would, with its skips, and saves from earlier versions still read.

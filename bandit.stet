@@ -26,6 +26,9 @@ pub type Score = scoring.Score
 pub type ScoreError = scoring.ScoreError
 pub type Unreported = scoring.Unreported
 
+// An option ties for best if it falls short by no more than this share of its own figures.
+const tie_margin = 1e-12
+
 pub type Regularization = F64 where it > 0.0 and it.is_finite()
 pub type Optimism = F64 where it >= 0.0 and it.is_finite()
 
@@ -365,6 +368,7 @@ pub spec fn Bandit.is_valid_request(self, situation: [F64], options: [Option]) -
 pub fn Bandit.estimates(self, situation: [F64], options: [Option]) -> List<Estimate>
     fails RequestError {
   claim if succeeds { result.size == options.size > 0 }
+  claim if succeeds { result.all(estimate => estimate.uncertainty >= 0.0) }
   claim @is_valid_request(situation, options) == (succeeds or fails :overflow)
 
   @check_request(situation, options)
@@ -388,17 +392,26 @@ pub fn Bandit.lottery(self, situation: [F64], options: [Option]) -> Lottery fail
   }
 
   // Each option gets an even share of the exploration, and those whose optimistic estimate is the
-  // highest get even shares of the rest.
+  // highest, or short of it by at most 1e-12 of their own figures, get even shares of the rest.
   claim if succeeds {
     estimates = @estimates(situation, options)
     hopes = estimates.map(estimate => estimate.expected + @settings.optimism * estimate.uncertainty)
-    is_best = hopes.map(hope => hopes.all(other => other <= hope))
-    result.is_shared_out(is_best, @settings.exploration)
+    any highest in hopes {
+      is_best = estimates.map(estimate => {
+        bonus = @settings.optimism * estimate.uncertainty
+        highest - (estimate.expected + bonus) <= 1e-12 * estimate.expected.abs() + 1e-12 * bonus
+      })
+
+      hopes.all(hope => hope <= highest) and result.is_shared_out(is_best, @settings.exploration)
+    }
   }
 
-  hopes = @estimates(situation, options).map(estimate => @optimistic(estimate))
-  Lottery.favoring(are_highest(hopes), @settings.exploration)
-    else fail RequestError.too_many_tickets
+  estimates = @estimates(situation, options)
+  hopes = estimates.map(estimate => @optimistic(estimate))
+  best = find_highest(hopes)
+  is_best = estimates.map(estimate => hopes[best] - @optimistic(estimate) <= @tolerance(estimate))
+  prove is_best[best]
+  Lottery.favoring(is_best, @settings.exploration) else fail RequestError.too_many_tickets
 }
 
 // The lowest id that `remove_before` hasn't passed. Each from here to `next_id` is logged or
@@ -440,12 +453,17 @@ fn Bandit.optimistic(self, estimate: Estimate) -> F64 {
   estimate.expected + @settings.optimism * estimate.uncertainty
 }
 
-fn are_highest(values: [F64]) -> List<Bool> {
+// How far rounding may leave an optimistic estimate short of one that it should equal. The parts
+// are scaled before they're added, since their sum could overflow, and the option would then always
+// tie.
+fn Bandit.tolerance(self, estimate: Estimate) -> F64 {
+  tie_margin * estimate.expected.abs() + tie_margin * (@settings.optimism * estimate.uncertainty)
+}
+
+fn find_highest(values: [F64]) -> Int {
   require values.size > 0
-  claim result.size == values.size and result.has(true)
-  claim if values.all(value => value.is_finite()) {
-    every at, flag in result { flag == values.all(value => value <= values[at]) }
-  }
+  claim 0 <= result < values.size
+  claim if values.all(value => value.is_finite()) { values.all(value => value <= values[result]) }
 
   var best = 0
   for at, value in values {
@@ -454,9 +472,7 @@ fn are_highest(values: [F64]) -> List<Bool> {
     if value > values[best] { best = at }
   }
 
-  highest = values[best]
-  flags = values.map(value => not (value < highest))
-  flags
+  best
 }
 
 fn Bandit.check_request(self, situation: [F64], options: [Option]) {

@@ -294,14 +294,15 @@ fn refusal(edit bandit: Bandit, id: Int) -> ReportError? {
 }
 
 fn expect_best_is_favored(entry: Decision, samples: [Sample]) {
-  hopes = entry.options.map(offer => {
-    (expected, uncertainty) = plain.estimate(samples, 2.0, entry.situation, offer.features)
-    expected + 1.5 * uncertainty
-  })
+  fits = entry.options.map(offer => plain.estimate(samples, 2.0, entry.situation, offer.features))
+  hopes = fits.map(((expected, uncertainty)) => expected + 1.5 * uncertainty)
+  is_best = fits.map(((expected, uncertainty)) => hopes.all(other => {
+    other - (expected + 1.5 * uncertainty) <= 1e-12 * (expected.abs() + 1.5 * uncertainty)
+  }))
 
-  for at, hope in hopes {
-    if hopes.any(other => other > hope + 1e-9) {
-      expect entry.lottery.probability(at) == Probability(1, 20 * hopes.size)
-    }
+  tied = is_best.count(flag => flag)
+  for at, flag in is_best {
+    bonus = if flag { 19 * hopes.size } else { 0 }
+    expect entry.lottery.probability(at) == Probability(tied + bonus, 20 * hopes.size * tied)
   }
 }

@@ -39,7 +39,7 @@ pub fn Lottery.even(size: Size) -> Lottery {
 // Shares `exploration` evenly among all the options, and the rest evenly among the favored ones.
 // Returns none if the common denominator doesn't fit in an Int.
 internal fn Lottery.favoring(is_favored: [Bool], exploration: Probability) -> Lottery? {
-  require is_favored.has(true)
+  proved require is_favored.has(true)
   spec size = is_favored.size
   spec favored = is_favored.count(flag => flag)
 

@@ -94,6 +94,7 @@ pub fn Model.outlook(self, situation: [F64]) -> Outlook {
 
 pub fn Outlook.estimate(self, option: [F64]) -> Estimate {
   proved require option.size == @option_size()
+  claim not (result.uncertainty < 0.0)
 
   var expected = @weights[0], spread = copy @columns[0]
   for at, feature in option {
