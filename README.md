@@ -53,6 +53,7 @@ demo/main.stet is a longer example, in which the eligible options vary. Build it
 | `regularization` | 1 | How strongly the weights are pulled toward 0. Below 1e-24, every request is refused. |
 | `optimism` | 1 | The optimistic estimate is `expected + optimism * uncertainty`. Use about the size of your rewards. |
 | `exploration` | `Probability(1, 20)` | This much is shared evenly among the eligible options, and the rest among those that tie for best. With 0, few other policies can be scored. |
+| `reward_range` | none | With `RewardRange { lowest: 0.0, highest: 1.0 }`, any finite reward below 0 or above 1 fails with `:out_of_range`, and its decision still waits. Both ends have to be finite, and in order. Set it if you can, since one wild reward can skew the fit for good. |
 
 An option ties for best if its optimistic estimate falls short of the highest by at most 10⁻¹² × (|expected| + optimism × uncertainty), by its own figures, so that rounding doesn't pick a favorite.
 
@@ -110,7 +111,8 @@ With d = (situation_size + 1) × (option_size + 1), the model takes about 4d² b
 
 **Learning**
 - Whatever calls are made on a bandit, at most one reward is accepted for a decision. The model learns once from each, with that decision's situation and chosen option.
-- A finite reward for a decision that's waiting can fail only with `:overflow`. That an ordinary one is accepted is only tested. `:already_reported` always means that the decision has a reward in the log.
+- A reward outside your `reward_range` is never learned or logged.
+- A finite reward for a decision that's waiting fails with `:out_of_range` just if it's outside that range, and otherwise can fail only with `:overflow`. That an ordinary one is accepted is only tested. `:already_reported` always means that the decision has a reward in the log.
 - A decision in the log never changes, except to gain its reward.
 - A bandit's ids only rise, no two decisions in its log have the same one, and a skipped id never becomes a decision. A skip leaves the log, the fit and the generator alone, and fails only if it's backward. That ids stay safe across a crash is only tested, and depends on the number that you skip to.
 - A `choose`, a `report` or a `skip_to` that's refused changes nothing.
@@ -134,6 +136,6 @@ The proofs about scoring are for a policy whose answer depends only on what it's
 - A new model takes the memory that's given under Speed, and removed decisions take only their own.
 
 ## What's checked at run time
-The rules of a saved bandit or decision are checked as it's read, such as that its probabilities sum to one, and that it holds no NaN or infinity. A save has no checksum, so one whose numbers were changed to other finite ones may still read.
+The rules of a saved bandit or decision are checked as it's read, such as that its probabilities sum to one, that its ids rise, that its range is valid and holds every logged reward, and that it holds no NaN or infinity. A save has no checksum, so one whose numbers were changed to other finite ones may still read.
 
-An argument outside its stated range, as in `Probability(3, 2)` or a regularization of 0, is a panic.
+An argument outside its stated range, as in `Probability(3, 2)`, a regularization of 0 or a `RewardRange` from 1 to 0, is a panic.

@@ -32,6 +32,10 @@ const tie_margin = 1e-12
 pub type Regularization = F64 where it > 0.0 and it.is_finite()
 pub type Optimism = F64 where it >= 0.0 and it.is_finite()
 
+// Both ends are allowed.
+pub data RewardRange { lowest: F64, highest: F64 }
+  where lowest.is_finite() and highest.is_finite() and lowest <= highest
+
 pub data Settings {
   // How many features describe a situation, and how many an option.
   situation_size: FeatureCount,
@@ -42,6 +46,13 @@ pub data Settings {
   optimism: Optimism = 1.0,
   // The probability that's shared evenly among all the eligible options.
   exploration: Probability = Probability(1, 20),
+  // A reward outside this range is refused, since one wild reward can skew the fit for good.
+  reward_range: RewardRange? = none,
+}
+
+spec fn Settings.allows(self, reward: F64) -> Bool {
+  range = @reward_range else return true
+  range.lowest <= reward <= range.highest
 }
 
 pub data Choice {
@@ -54,7 +65,13 @@ pub data Choice {
   probability: Probability,
 }
 
-pub type ReportError = unknown_decision | already_reported | removed | not_finite | overflow
+pub type ReportError =
+  | unknown_decision
+  | already_reported
+  | removed
+  | not_finite
+  | overflow
+  | out_of_range
 
 pub ReportError is Shown {
   fn text(self) -> Text {
@@ -64,6 +81,7 @@ pub ReportError is Shown {
       :removed => "that decision has been removed from the log"
       :not_finite => "the reward is NaN or infinite"
       :overflow => "the reward would make the fit too large for an F64"
+      :out_of_range => "the reward is outside the bandit's reward_range"
     }
   }
 }
@@ -95,6 +113,11 @@ pub type Bandit {
   claim every entry in @log {
     entry.situation.size == @settings.situation_size
       and every option in entry.options { option.features.size == @settings.option_size }
+  }
+
+  // A reward outside the range is never logged.
+  claim every entry in @log {
+    if entry.reward is some(reward) { @settings.allows(reward) }
   }
 
   // The model has learned once for each decision that has a reward, and from nothing else.
@@ -243,7 +266,9 @@ pub fn Bandit.report(edit self, id: Int, reward: F64) fails ReportError {
     fails :unknown_decision or fails :already_reported or fails :removed
   }
 
-  claim if (old self).is_open(id) { succeeds or fails :not_finite or fails :overflow }
+  claim if (old self).is_open(id) {
+    succeeds or fails :not_finite or fails :out_of_range or fails :overflow
+  }
 
   // The reason is the true one, since a caller who retries takes `:already_reported` for success.
   spec is_removed = 0 <= id < (old self).first_id()
@@ -253,6 +278,8 @@ pub fn Bandit.report(edit self, id: Int, reward: F64) fails ReportError {
   claim (fails :already_reported)
     == ((old self).decision(id) is some(asked) and asked.reward is not none)
   claim (fails :not_finite) == ((old self).is_open(id) and not reward.is_finite())
+  claim (fails :out_of_range)
+    == ((old self).is_open(id) and reward.is_finite() and not @settings.allows(reward))
 
   claim if succeeds {
     reward.is_finite() and identical(@decision(id)?.reward, some(reward))
@@ -277,6 +304,9 @@ pub fn Bandit.report(edit self, id: Int, reward: F64) fails ReportError {
       and identical(taught, reward)
   }
 
+  // A reward outside the range is never learned.
+  claim before Model.learn(_, _, _, taught) { (old @settings).allows(taught) }
+
   claim never panics
 
   if 0 <= id < @first_id() { fail :removed }
@@ -284,6 +314,10 @@ pub fn Bandit.report(edit self, id: Int, reward: F64) fails ReportError {
   edit entry = @log[at]
   if entry.reward is not none { fail :already_reported }
   if not reward.is_finite() { fail :not_finite }
+  if @settings.reward_range is some(range) and (reward < range.lowest or reward > range.highest) {
+    fail :out_of_range
+  }
+
   if not @model.learn(entry.situation, entry.option().features, reward) { fail :overflow }
   entry.set_reward(reward)
 }

@@ -226,8 +226,9 @@ fn offered(eligible: (Bool, Bool, Bool)) -> List<Option> {
   options
 }
 
-test "it follows a plain model through any calls" (steps: Steps, seed: Int) {
-  var bandit = Bandit(Settings { ..small, regularization: 2.0, optimism: 1.5 }, seed)
+test "it follows a plain model through any calls" (steps: Steps, seed: Int, has_range: Bool) {
+  reward_range = if has_range { some(RewardRange { lowest: -1.0, highest: 3.0 }) } else { none }
+  var bandit = Bandit(Settings { ..small, regularization: 2.0, optimism: 1.5, reward_range }, seed)
   var waiting = Map<Int, Sample>(), samples = List<Sample>()
   var logged = List<Int>(), next_id = 0, removed = 0
   for step in steps {
@@ -247,6 +248,9 @@ test "it follows a plain model through any calls" (steps: Steps, seed: Int) {
         picked = options.first_where(offer => offer.name == choice.name) else panic("not eligible")
         waiting[choice.id] = Sample { situation, option: picked.features, reward: 0.0 }
         expect_best_is_favored(bandit.decision(choice.id) else panic("not logged"), samples)
+      }
+      :report(id, reward) if waiting.has(id) and has_range and not (-1 <= reward <= 3) => {
+        expect bandit.report(id, F64(reward)) fails :out_of_range
       }
       :report(id, reward) => if waiting.swap_remove(id) is some(sample) {
         bandit.report(id, F64(reward))
