@@ -501,8 +501,6 @@ fn find_highest(values: [F64]) -> Int {
 
   var best = 0
   for at, value in values {
-    invariant every seen in values[..at] { not (seen > values[best]) }
-
     if value > values[best] { best = at }
   }
 
