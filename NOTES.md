@@ -7,11 +7,14 @@ None.
 1. Only an option that I said was eligible is ever chosen.
 2. The probabilities in the log are exact fractions that sum to one, and are the ones that the choice was really drawn with.
 3. No decision is learned from twice, however often or late I report it.
-4. I never get a score for a policy that picks an option to which the log gave no chance.
+4. I never get a score, recent or not, for a policy that picks an option to which the log gave no chance.
 5. A call that's refused changes nothing, and a NaN or an infinity never gets into what has been learned or logged, even from a save.
-6. The estimates are those of a regularized linear fit to the rewards that I reported. An option ties for best if its optimistic estimate falls short of the highest by at most 10⁻¹² × (|expected| + optimism × uncertainty), by its own figures. Options that tie for best get equal probabilities, and no other gets more than its share of the exploration.
+6. The estimates are those of a regularized linear fit to the rewards that I reported, in which each counts by its decision's freshness, whenever I reported it. An option ties for best if its optimistic estimate falls short of the highest by at most 10⁻¹² × (|expected| + optimism × uncertainty), by its own figures. Options that tie for best get equal probabilities, and no other gets more than its share of the exploration.
 7. A reward outside my range is never learned or logged.
 8. A bandit's ids only rise, and a reward is only ever learned for the decision that has its id. Across a restore, that needs me to skip past every id that I handed out.
+9. A decision's freshness starts at 1, and each later fade multiplies it by `keep`. Nothing else changes it, and one that's too small for an F64 is 0.
+10. However much I fade, no option is more uncertain than it is to a new bandit, to within rounding.
+11. A fade leaves the logged records, the ids, the settings and the random draws to come alone. It takes no longer for a longer log, and memory doesn't grow with the number of fades.
 
 ## Other rules
 - The model keeps a weight for each pair of a situation's feature and an option's, as well as for each one alone.
@@ -27,3 +30,8 @@ None.
 - A request is refused if the exploration's denominator, times the number of options, times the number that tie for best, doesn't fit in an Int.
 - A policy's picks are checked against every decision that's passed for scoring, even one that's then skipped for having no reward.
 - Only a seed's low 64 bits count.
+- A recent score is refused whenever the plain score of the same log is, so a decision of freshness 0 can still cause `:not_finite`.
+- A recent score goes by the F64s that `freshness` gives, which have fewer digits below about 1e-308.
+- Once `fresh_rewards()` has faded to 0, the estimates are exactly a new bandit's.
+- A `keep` of -0.0 counts as 0.
+- A fade also fails with `:overflow` if the bandit's count of halvings wouldn't fit in an Int, which takes a damaged save or over 10¹⁵ fades.
