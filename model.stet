@@ -3,13 +3,14 @@
 // Its inputs, called terms here, are the products of each of [1, option…] with each of
 // [1, situation…]. Without the products, it would rank options the same way in every situation.
 //
-// With A = regularization·I + Σ x·xᵀ over the terms x that it has learned from, the weights are
-// A⁻¹·Σ reward·x, and the uncertainty at x is √(xᵀ·A⁻¹·x). The model keeps a triangular R with
-// Rᵀ·R = A⁻¹, and updates it by rotations, as in inverse QR recursive least squares. Updating A⁻¹
-// itself would cost the same, but rounding can then make a variance negative.
+// With A = regularization·I + Σ freshness·x·xᵀ over the terms x that it has learned from, the
+// weights are A⁻¹·Σ freshness·reward·x, and the uncertainty at x is √(xᵀ·A⁻¹·x). The model keeps a
+// triangular R with Rᵀ·R = A⁻¹, and updates it by rotations, as in inverse QR recursive least
+// squares. Updating A⁻¹ itself would cost the same, but rounding can then make a variance negative.
 import bytes { Bytes }
 import json { Json }
 import math
+import ./scaling
 
 // Memory runs out long before this limit, where the model would take a petabyte.
 pub type FeatureCount = Int where 0 <= it < 1 << 24
@@ -36,9 +37,10 @@ pub type Model {
   claim every at, row in @root { row.size == at + 1 }
   claim every weight in @weights { weight.is_finite() }
 
-  // R starts below 1e162, whatever the regularization, and its columns never get longer. The prover
-  // can't follow that through `hypot`. A reader checks this claim like the others, and the bound
-  // keeps out a damaged R that's finite now, but that a rotation could overflow.
+  // R starts below 1e162, whatever the regularization, and its columns never get longer than they
+  // started. The prover can't follow that through `hypot`. A reader checks this claim like the
+  // others, and the bound keeps out a damaged R that's finite now, but that a rotation could
+  // overflow.
   tested claim every row in @root {
     every item in row { item.abs() <= 1e200 }
   }
@@ -107,40 +109,130 @@ pub fn Outlook.estimate(self, option: [F64]) -> Estimate {
   Estimate { expected, uncertainty: math.dot(spread, spread).sqrt() }
 }
 
-// Returns false, and changes nothing, if the new fit would overflow.
-pub fn Model.learn(edit self, situation: [F64], option: [F64], reward: F64) -> Bool {
+// The reward's squared error counts by its freshness. Returns false, and changes nothing, if the
+// new fit would overflow.
+pub fn Model.learn(
+  edit self,
+  situation: [F64],
+  option: [F64],
+  reward: F64,
+  freshness: F64 = 1.0,
+) -> Bool {
   require situation.size == @situation_size, option.size == @option_size
   claim @situation_size == old @situation_size and @option_size == old @option_size
   claim if result { @observations == old @observations + 1 } else { identical(self, old self) }
+  claim if freshness == 0.0 { result and @has_fit_of(old self) }
 
-  terms = products(with_constant(option), with_constant(situation))
+  if freshness == 0.0 {
+    @observations += 1
+    return true
+  }
+
+  scale = freshness.sqrt()
+  var terms = products(with_constant(option), with_constant(situation))
+  for edit term in terms { term *= scale }
+
   spread = @root.map(row => dot_overlap(row, terms))
   variance = 1.0 + math.dot(spread, spread)
-  step = (reward - math.dot(@weights, terms)) / variance
+  step = (scale * reward - math.dot(@weights, terms)) / variance
 
   var weights = copy @weights
   for at, row in @root { add_scaled(edit weights[..row.size], step * spread[at], row) }
   if not variance.is_finite() or not weights.all(weight => weight.is_finite()) { return false }
 
   @weights = weights
-  shrink(edit @root, spread)
+  var carried = List.filled(spread.size, 0.0)
+  _ = shrink(edit @root, spread, edit carried)
   @observations += 1
   true
 }
 
-// Updates R for new terms x, given spread = R·x. Each row is rotated against a carried row, by the
-// angle that clears its item of the spread. Rotations keep lengths, so R can't overflow.
-fn shrink(edit root: [List<F64>], spread: [F64]) {
-  require spread.size == root.size
-  proved require every at, row in root { row.size == at + 1 }
-  claim every at, row in root { row.size == (old root)[at].size }
+// Whether the two give the same estimates, because they have the same weights and the same R.
+pub spec fn Model.has_fit_of(self, other: Model) -> Bool {
+  identical(@weights, other.weights) and identical(@root, other.root)
+}
 
-  var carried = List.filled(root.size, 0.0), length = 1.0
+// Multiplies the freshness of every reward by `keep`. Returns false, and changes nothing, if the
+// new fit would overflow.
+pub fn Model.fade(edit self, keep: F64, regularization: F64) -> Bool {
+  require 0.0 <= keep < 1.0, regularization > 0.0
+  claim @situation_size == old @situation_size and @option_size == old @option_size
+  claim @observations == old @observations
+  claim result or identical(self, old self)
+  claim if keep == 0.0 {
+    result and @has_fit_of(Model(@situation_size, @option_size, regularization))
+  }
+
+  if keep == 0.0 {
+    self = Model {
+      ..Model(@situation_size, @option_size, regularization),
+      observations: @observations,
+    }
+
+    return true
+  }
+
+  // Dividing R by √keep fades all of A. This way of writing 1 / √keep rounds as `shrink` does, so
+  // that an uncertainty which is already at its limit doesn't creep up when `keep` is near 1.
+  lost = (1.0 - keep).sqrt()
+  growth = 1.0.hypot(lost / keep.sqrt())
+  var root = @root.map(row => row.map(item => growth * item))
+
+  // The regularization that it lost is then put back. Weights can grow on the way, though they end
+  // up smaller.
+  var weights = copy @weights
+  exponent = scaling.rescale(edit weights)
+  for term in 0..weights.size {
+    regularize(edit weights, edit root, term, lost * regularization.sqrt())
+  }
+
+  for edit weight in weights { weight = weight.ldexp(exponent) }
+  if not weights.all(weight => weight.is_finite()) { return false }
+  if not root.all(row => row.all(item => item.abs() <= 1e200)) { return false }
+
+  @weights = weights
+  @root = root
+  true
+}
+
+// Adds pull² to one term's regularization, by learning a reward of 0 for terms that are all 0
+// except that one, which is `pull`. Learning it in the usual way would find the term's own weight
+// and column of R by subtraction, which leaves nothing but rounding when `keep` is tiny.
+fn regularize(edit weights: [F64], edit root: [List<F64>], term: Int, pull: F64) {
+  require 0 <= term < weights.size, weights.size == root.size
+  proved require every at, row in root { row.size == at + 1 }
+  claim every at, row in root { row.size == at + 1 }
+
+  // The rotations turn (spread, 1) into (0, length), so they turn the column (spread / pull, 0)
+  // into the same rows as (0, -1 / pull), which needs no subtraction.
+  var spread = List<F64>(), carried = List.filled(root.size, 0.0)
+  for edit row in root[term..] { spread.push(pull * replace(edit row[term], 0.0)) }
+  carried[term] = -1.0 / pull
+  length = shrink(edit root[term..], spread, edit carried)
+
+  // The rest of the carried row is now Rᵀ·spread / length, which is the way that the weights move.
+  weight = weights[term]
+  add_scaled(edit weights, -weight * (pull / length), carried)
+  weights[term] = weight / length / length
+}
+
+// Updates rows of R for new terms x, given their items of spread = R·x. Each row is rotated against
+// the carried row, by the angle that clears its item of the spread. Rotations keep lengths, so R
+// can't overflow. Returns √(1 + spread·spread).
+fn shrink(edit rows: [List<F64>], spread: [F64], edit carried: [F64]) -> F64 {
+  require spread.size == rows.size
+  proved require every row in rows { row.size <= carried.size }
+  claim every at, row in rows { row.size == (old rows)[at].size }
+
+  var length = 1.0
   for at, cleared in spread {
     new_length = length.hypot(cleared)
-    rotate(edit root[at], edit carried[..=at], length / new_length, cleared / new_length)
+    size = rows[at].size
+    rotate(edit rows[at], edit carried[..size], length / new_length, cleared / new_length)
     length = new_length
   }
+
+  length
 }
 
 simd fn rotate(edit xs: [F64], edit ys: [F64], cosine: F64, sine: F64) {

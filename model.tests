@@ -85,3 +85,71 @@ test "no finite input puts a NaN or an infinity in the model, or makes R grow" (
     expect model.root.all(row => row.all(item => item.abs() * regularization.sqrt() < 1.000_001))
   }
 }
+
+// From as near to 1 as an F64 gets, to far below the rounding of anything else in the fit.
+const keeps: List<F64> = [1.0 - 1e-16, 0.999, 0.9, 0.5, 1e-3, 1e-17, 1e-40, 1e-200]
+
+test "it agrees with the textbook fit after every fade and every stale reward" (seed: u8) {
+  var rng = random.new(seed), samples = List<Sample>()
+  situation_size = rng.below(4)
+  option_size = rng.below(4)
+  regularization = [0.01, 1.0, 30.0][rng.below(3)]
+  var model = Model(situation_size, option_size, regularization)
+  for _ in 0..30 {
+    situation = features(edit rng, situation_size)
+    option = features(edit rng, option_size)
+    keep = keeps[rng.below(keeps.size)]
+    if rng.chance(0.3) {
+      expect model.fade(keep, regularization)
+      for edit sample in samples { sample.freshness *= keep }
+    } else {
+      sample = Sample { situation, option, reward: 5.0 * rng.normal(), freshness: keep }
+      expect model.learn(situation, option, sample.reward, keep)
+      samples.push(sample)
+    }
+
+    estimate = model.outlook(situation).estimate(option)
+    (expected, uncertainty) = plain.estimate(samples, regularization, situation, option)
+    expect estimate.expected.is_near(expected, 1e-9)
+    expect estimate.uncertainty.is_near(uncertainty, 1e-9)
+  }
+}
+
+// After one reward for terms x, it expects reward × keep × x·x / (1 + keep × x·x) of them.
+test "a hard fade leaves a huge reward its exact share, and not its rounding" {
+  keep = each(0.5, 1e-10, 1e-17, 1e-30, 1e-200, 5e-324)
+  reward = each(1e100, -F64.max_value() / 2.0)
+  x = each(1.0, 1e4, 1e12)
+  var model = Model(1, 1, 1.0)
+  expect model.learn([x], [1.0], reward)
+  expect model.fade(keep, 1.0)
+
+  squares = 2.0 + 2.0 * x * x
+  estimate = model.outlook([x]).estimate([1.0])
+  expected = reward * keep * (squares / (1.0 + keep * squares))
+  uncertainty = (squares / (1.0 + keep * squares)).sqrt()
+  expect estimate.expected.is_near(expected, 1e-12 * expected.abs())
+  expect estimate.uncertainty.is_near(uncertainty, 1e-6 * uncertainty)
+}
+
+test "fading keeps the model finite, and R no larger than it started" (seed: Int) {
+  var rng = random.new(seed)
+  regularization = 10.0.powi(rng.between(-24, 300))
+  limit = 1e12 * regularization.sqrt()
+  var model = Model(1, 1, regularization)
+  for _ in 0..30 {
+    x = wild(edit rng).clamp(-limit, limit)
+    _ = model.learn([x], [rng.float()], wild(edit rng), keeps[rng.below(keeps.size)])
+    _ = model.fade((keeps + [5e-324])[rng.below(keeps.size + 1)], regularization)
+    expect model.weights.all(weight => weight.is_finite())
+    expect model.root.all(row => row.all(item => item.abs() * regularization.sqrt() < 1.0 + 1e-12))
+  }
+}
+
+test "fading doesn't move an uncertainty that's at its limit" {
+  regularization = each(1.0, 3.0, 0.07)
+  keep = each(1.0 - 1e-16, 1.0 - 1e-12, 1.0 - 1e-6, 0.9)
+  var model = Model(0, 0, regularization)
+  for _ in 0..2000 { expect model.fade(keep, regularization) }
+  expect (model.root[0][0] * regularization.sqrt()).is_near(1.0, 1e-14)
+}

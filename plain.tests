@@ -1,7 +1,7 @@
 // Ridge regression as a textbook gives it, for the tests to compare with. It keeps every sample,
 // and solves the normal equations afresh for each question. It shares no code with model.stet.
 
-pub data Sample { situation: List<F64>, option: List<F64>, reward: F64 }
+pub data Sample { situation: List<F64>, option: List<F64>, reward: F64, freshness: F64 = 1.0 }
 
 // Returns the expected reward and its uncertainty.
 pub fn estimate(
@@ -17,8 +17,8 @@ pub fn estimate(
   for sample in samples {
     xs = terms(sample.situation, sample.option)
     for i in 0..size {
-      moments[i] += sample.reward * xs[i]
-      for j in 0..size { matrix[i][j] += xs[i] * xs[j] }
+      moments[i] += sample.freshness * sample.reward * xs[i]
+      for j in 0..size { matrix[i][j] += sample.freshness * xs[i] * xs[j] }
     }
   }
 
