@@ -7,6 +7,7 @@ import bytes { Bytes }
 import json { Json }
 import random
 import ./decision
+import ./fading { Fading, Kept, unfaded }
 import ./lottery
 import ./model { Model }
 import ./probability
@@ -92,6 +93,17 @@ pub SkipError is Shown {
   fn text(self) -> Text { "that id is below the next one, and ids can only rise" }
 }
 
+pub type FadeError = bad_keep | overflow
+
+pub FadeError is Shown {
+  fn text(self) -> Text {
+    match self {
+      :bad_keep => "keep has to be a number from 0 to 1"
+      :overflow => "the fade would make the fit too large for an F64"
+    }
+  }
+}
+
 pub type Bandit {
   pub readonly settings: Settings,
   // The decisions that haven't been removed, oldest first.
@@ -104,6 +116,11 @@ pub type Bandit {
   removed_rewards: Int,
   model: Model,
   rng: random.Rng,
+  // This is none until the first fade.
+  fading: Fading? = none,
+  // The product of the fades when each decision was made. It lines up with the end of the log, and
+  // leaves out the decisions from before the first fade.
+  kept_at_choices: List<Kept> = [],
 }
   claim @skipped_ids >= 0 and 0 <= @removed_rewards <= @next_id - @log.size - @skipped_ids
   claim every entry in @log { @next_id - @log.size - @skipped_ids <= entry.id < @next_id }
@@ -122,6 +139,15 @@ pub type Bandit {
 
   // The model has learned once for each decision that has a reward, and from nothing else.
   claim @model.observations == @removed_rewards + @log.count(entry => entry.reward is not none)
+
+  // Fades take no memory, apart from a little for each logged decision.
+  claim @kept_at_choices.size <= if @fading is none { 0 } else { @log.size }
+
+  // Nothing is fresher than 1.
+  tested claim if @fading is some(faded) {
+    faded.can_have(@model.observations)
+      and every earlier in @kept_at_choices { faded.can_follow(earlier) }
+  }
 
   // Ids only rise, and one that was skipped or removed never becomes a decision.
   claim every pub method { @next_id >= old @next_id }
@@ -147,10 +173,19 @@ pub type Bandit {
     }
   }
 
+  // Only a fade changes a decision's freshness.
+  claim every pub method except [fade] {
+    every id: Int {
+      if (old self).freshness(id) is some(before) and @freshness(id) is some(after) {
+        identical(after, before)
+      }
+    }
+  }
+
   claim every pub method { identical(@settings, old @settings) }
 
 // A bandit that's saved and read back goes on exactly as it would have. Its JSON only has
-// `skipped_ids` if there are some.
+// `skipped_ids` if there are some, and `fading` once it has been faded.
 pub Bandit is Json {
   is_saved = true
   omits_defaults = true
@@ -255,6 +290,7 @@ pub fn Bandit.choose(edit self, situation: [F64], options: [Option]) -> Choice f
   }
 
   @log.push(entry)
+  if @fading is some(faded) { @kept_at_choices.push(faded.kept) }
   @next_id += 1
   choice
 }
@@ -297,20 +333,23 @@ pub fn Bandit.report(edit self, id: Int, reward: F64) fails ReportError {
   }
 
   // The model is taught this reward for the option that was chosen, in the situation that it met.
-  claim before Model.learn(_, situation, features, taught) {
+  // It counts by the decision's freshness, however late it is.
+  claim before Model.learn(_, situation, features, taught, freshness) {
     (old self).decision(id) is some(asked)
       and identical(situation, asked.situation)
       and identical(features, asked.options[asked.chosen].features)
       and identical(taught, reward)
+      and identical((old self).freshness(id), some(freshness))
   }
 
   // A reward outside the range is never learned.
-  claim before Model.learn(_, _, _, taught) { (old @settings).allows(taught) }
+  claim before Model.learn(_, _, _, taught, _) { (old @settings).allows(taught) }
 
   claim never panics
 
   if 0 <= id < @first_id() { fail :removed }
   at = @position(id) else fail :unknown_decision
+  freshness = @freshness_at(at)
   edit entry = @log[at]
   if entry.reward is not none { fail :already_reported }
   if not reward.is_finite() { fail :not_finite }
@@ -318,8 +357,56 @@ pub fn Bandit.report(edit self, id: Int, reward: F64) fails ReportError {
     fail :out_of_range
   }
 
-  if not @model.learn(entry.situation, entry.option().features, reward) { fail :overflow }
+  if not @model.learn(entry.situation, entry.option().features, reward, freshness) {
+    fail :overflow
+  }
+
   entry.set_reward(reward)
+  if edit @fading is some(faded) { faded.add_reward(freshness) }
+}
+
+// Multiplies the freshness of every decision so far by `keep`, so that its reward counts for less,
+// even if it has yet to arrive.
+pub fn Bandit.fade(edit self, keep: F64) fails FadeError {
+  claim (fails :bad_keep) == not (0.0 <= keep <= 1.0)
+  claim if keep == 1.0 { succeeds }
+  claim if fails or keep == 1.0 { identical(self, old self) }
+
+  // The log, the ids, the settings, the draws to come and the count of rewards stay as they were.
+  claim identical(self, Bandit { ..old self, model: @model, fading: @fading })
+  claim @rewards_learned() == (old self).rewards_learned()
+
+  claim if succeeds and keep == 0.0 {
+    @model.has_fit_of(
+      Model(@settings.situation_size, @settings.option_size, @settings.regularization)
+    )
+  }
+
+  claim never panics
+
+  if not (0.0 <= keep <= 1.0) { fail :bad_keep }
+  if keep == 1.0 { return }
+  faded = (@fading else Fading(@model.observations)).faded(keep) else fail :overflow
+
+  // Once no reward has any freshness, all that the fit could keep is rounding.
+  fit_keep = if faded.fresh_rewards() == 0.0 { 0.0 } else { keep }
+  if not @model.fade(fit_keep, @settings.regularization) { fail :overflow }
+  @fading = faded
+}
+
+// Returns how much a logged decision counts, from 1 when it's made down to 0.
+pub fn Bandit.freshness(self, id: Int) -> F64? {
+  claim (result is none) == (@decision(id) is none)
+
+  @freshness_at(try @position(id))
+}
+
+fn Bandit.freshness_at(self, at: Int) -> F64 {
+  proved require 0 <= at < @log.size
+
+  faded = @fading else return 1.0
+  older = @log.size - @kept_at_choices.size
+  faded.freshness(if at < older { unfaded } else { @kept_at_choices[at - older] })
 }
 
 // Finds a decision in the log.
@@ -373,12 +460,18 @@ pub fn Bandit.remove_before(edit self, id: Int) -> List<Decision> {
   kept = @log.split_off(count)
   var removed = replace(edit @log, kept)
   removed.shrink_to_fit()  // It has room for the whole log, and the caller may keep it.
+  @kept_at_choices.remove_range(0, max(@kept_at_choices.size - @log.size, 0))
   @removed_rewards += removed.count(entry => entry.reward is not none)
   removed
 }
 
 // Returns how many rewards the bandit has learned from.
 pub fn Bandit.rewards_learned(self) -> Int { @model.observations }
+
+// Returns the total freshness of the decisions that it has learned from, removed ones included.
+pub fn Bandit.fresh_rewards(self) -> F64 {
+  if @fading is some(faded) { faded.fresh_rewards() } else { F64(@model.observations) }
+}
 
 // Whether this decision is waiting for its reward.
 pub spec fn Bandit.is_open(self, id: Int) -> Bool {

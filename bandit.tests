@@ -1,3 +1,4 @@
+import math
 import random
 import ./plain { Sample }
 
@@ -215,6 +216,7 @@ type Step =
   | report(id: Few, reward: Few)
   | remove_before(Few)
   | skip_to(Few)
+  | fade(Few)
 
 type Steps = List<Step> where it.size <= 40
 
@@ -230,7 +232,7 @@ test "it follows a plain model through any calls" (steps: Steps, seed: Int, has_
   reward_range = if has_range { some(RewardRange { lowest: -1.0, highest: 3.0 }) } else { none }
   var bandit = Bandit(Settings { ..small, regularization: 2.0, optimism: 1.5, reward_range }, seed)
   var waiting = Map<Int, Sample>(), samples = List<Sample>()
-  var logged = List<Int>(), next_id = 0, removed = 0
+  var freshness = Map<Int, F64>(), logged = List<Int>(), next_id = 0, removed = 0
   for step in steps {
     match step {
       :choose(x, eligible) => {
@@ -244,6 +246,7 @@ test "it follows a plain model through any calls" (steps: Steps, seed: Int, has_
         choice = bandit.choose(situation, options)
         expect choice.id == next_id
         logged.push(next_id)
+        freshness[next_id] = 1.0
         next_id += 1
         picked = options.first_where(offer => offer.name == choice.name) else panic("not eligible")
         waiting[choice.id] = Sample { situation, option: picked.features, reward: 0.0 }
@@ -254,7 +257,7 @@ test "it follows a plain model through any calls" (steps: Steps, seed: Int, has_
       }
       :report(id, reward) => if waiting.swap_remove(id) is some(sample) {
         bandit.report(id, F64(reward))
-        samples.push(Sample { ..sample, reward: F64(reward) })
+        samples.push(Sample { ..sample, reward: F64(reward), freshness: freshness[id] })
       } else {
         reason: ReportError = if logged.has(id) {
           :already_reported
@@ -278,12 +281,27 @@ test "it follows a plain model through any calls" (steps: Steps, seed: Int, has_
         bandit.skip_to(id)
         next_id = id
       }
+      :fade(fifths) => if 0 <= fifths <= 5 {
+        keep = F64(fifths) / 5.0
+        bandit.fade(keep)
+        for id in freshness.keys() { freshness[id] *= keep }
+        for edit sample in samples { sample.freshness *= keep }
+      } else {
+        expect bandit.fade(F64(fifths) / 5.0) fails :bad_keep
+      }
     }
 
     expect bandit.rewards_learned() == samples.size and bandit.next_id == next_id
     for id in -1..=next_id {
       expect bandit.decision(id)?.id == logged.first_where(own => own == id)
+      if logged.has(id) {
+        expect bandit.freshness(id) is some(found) and found.is_near(freshness[id], 1e-14 * found)
+      } else {
+        expect bandit.freshness(id) is none
+      }
     }
+
+    expect bandit.fresh_rewards().is_near(math.sum_of(samples, sample => sample.freshness), 1e-13)
   }
 
   for at, estimate in bandit.estimates([1.5], pair()) {

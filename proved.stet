@@ -6,6 +6,7 @@ pub type Call =
   | report(Int, F64)
   | remove_before(Int)
   | skip_to(Int)
+  | fade(F64)
 
 // However many calls are made, and in whatever order, at most one reward is accepted for an id.
 pub fn count_accepted(edit learner: Bandit, id: Int, calls: [Call]) -> Int {
@@ -19,6 +20,7 @@ pub fn count_accepted(edit learner: Bandit, id: Int, calls: [Call]) -> Int {
       :choose(situation, options) => _ = learner.choose(situation, options) catch _ { continue }
       :remove_before(other) => _ = learner.remove_before(other)
       :skip_to(other) => learner.skip_to(other) catch _ { continue }
+      :fade(keep) => learner.fade(keep) catch _ { continue }
       :report(other, reward) => {
         learner.report(other, reward) catch _ { continue }
         if other == id { accepted += 1 }

@@ -1,0 +1,125 @@
+// Checks that freshness survives saving, and that a save can't make anything fresher than 1.
+import bandit { Bandit, Option, Settings, one_hot }
+import bytes
+import codec
+import json
+
+const a = Option { name: "a", features: one_hot(0, 2) }
+const b = Option { name: "b", features: one_hot(1, 2) }
+
+// Decision 0 has a freshness of 0.25, and decision 1000 of 0.5.
+fn faded_twice(is_prompt: Bool) -> Bandit {
+  var player = Bandit(Settings { situation_size: 0, option_size: 2, regularization: 2.0 }, 1)
+  _ = player.choose([], [a])
+  if is_prompt { player.report(0, 8.0) }
+  player.fade(0.5)
+  player.skip_to(1000)
+  _ = player.choose([], [b])
+  if is_prompt { player.report(1000, 4.0) }
+  player.fade(0.5)
+  player
+}
+
+test "a late reward is as stale as its decision, across a skip and a save" {
+  is_prompt = each(false, true)
+  original = faded_twice(is_prompt)
+  var player = each(
+    json.try_decode<Bandit>(json.encode(original)),
+    bytes.try_decode<Bandit>(bytes.encode(original)),
+  ) else panic("it didn't read back")
+
+  expect json.encode(player) == json.encode(original)
+  expect player.freshness(0) == 0.25 and player.freshness(1000) == 0.5
+  expect player.freshness(500) is none
+  if not is_prompt {
+    player.report(1000, 4.0)
+    player.report(0, 8.0)
+  }
+
+  [of_a, of_b] = player.estimates([], [a, b]) else panic("there are two")
+  expect of_a.expected.is_near(120.0 / 59.0, 1e-12) and of_b.expected.is_near(108.0 / 59.0, 1e-12)
+  expect of_a.uncertainty.is_near((44.0 / 59.0).sqrt(), 1e-12)
+  expect of_b.uncertainty.is_near((38.0 / 59.0).sqrt(), 1e-12)
+  expect player.fresh_rewards() == 0.75
+}
+
+// The products are 1/4 now, and 1/2 when decision 1000 was made and got its reward.
+const kept = `"kept":{"fraction":0.5,"exponent":-1}`
+const at_reward = `"kept_at_reward":{"fraction":0.5,"exponent":0}`
+const at_choice = `"kept_at_choices":[{"fraction":0.5,"exponent":0}]`
+
+test "a save whose freshness is NaN, negative or above 1 is refused" {
+  saved = json.encode(faded_twice(true))
+  part = each(kept, at_reward, at_choice)
+  odd = each(`"NaN"`, `"Infinity"`, "1.5", "-0.5", "0")
+  expect saved.contains(part)
+  expect json.try_decode<Bandit>(saved.replace(part, part.replace("0.5", odd))) is none
+}
+
+test "a save whose fades don't fit its log or its rewards is refused" {
+  saved = json.encode(faded_twice(true))
+  one = `{"fraction":0.5,"exponent":1}`
+  (sound, broken) = each(
+    (kept, `"kept":{"fraction":0.5000000000000001,"exponent":0}`),
+    (at_reward, `"kept_at_reward":{"fraction":0.99,"exponent":-2}`),
+    (at_choice, `"kept_at_choices":[{"fraction":0.99,"exponent":-2}]`),
+    (at_choice, "\"kept_at_choices\":[{one},{one},{one}]"),
+    (`"rewards":1.5`, `"rewards":2.5`),
+    (`"rewards":1.5`, `"rewards":-1`),
+    (`"rewards":1.5`, `"rewards":"NaN"`),
+    (`"fading":`, `"ignored":`),
+  )
+
+  expect saved.contains(sound)
+  expect json.try_decode<Bandit>(saved.replace(sound, broken)) is none
+}
+
+test "a save in which a decision from before the first fade is fresher than 1 is refused" {
+  saved = json.encode(faded_twice(false)).replace(`"exponent":`, `"exponent":5,"was":`)
+  expect json.try_decode<Bandit>(saved.replace(`"exponent":5`, `"exponent":1`)) is not none
+  expect json.try_decode<Bandit>(saved) is none
+}
+
+test "a saved bandit that can't count another fade refuses it, and still takes rewards" {
+  last = "\"kept\":\{\"fraction\":0.5,\"exponent\":{Int.min_value()}}"
+  saved = json.encode(faded_twice(false)).replace(kept, last)
+  var player = json.decode<Bandit>(saved)
+  expect player.fade(0.5) fails :overflow
+  expect json.encode(player) == saved
+  expect player.freshness(each(0, 1000)) == 0.0
+  expect player.report(0, 1.0) succeeds
+}
+
+// These are one bandit, saved before there were fades. It has two rewards of 6, and decision 2 is
+// waiting.
+const unfaded_json =
+  `{"settings":{"situation_size":0,"option_size":0,"regularization":1,"optimism":1,`
+    + `"exploration":"1/20"},"log":[{"id":0,"situation":[],"options":[{"name":"a","features":[]}],`
+    + `"lottery":{"tickets":[20],"total":20},"chosen":0,"reward":6},{"id":1,"situation":[],`
+    + `"options":[{"name":"a","features":[]}],"lottery":{"tickets":[20],"total":20},"chosen":0,`
+    + `"reward":6},{"id":2,"situation":[],"options":[{"name":"a","features":[]}],`
+    + `"lottery":{"tickets":[20],"total":20},"chosen":0}],"next_id":3,"removed_rewards":0,`
+    + `"model":{"situation_size":0,"option_size":0,"observations":2,"weights":[4],`
+    + `"root":[[0.5773502691896258]]},"rng":[17070603571435729469,16126141519044823252,`
+    + `16465599188093295902,14691371056149776796]}`
+
+const unfaded_base64 =
+  "h6INDhPJKws8AG7R1inlZB898vAYgffm7B/USFiIRZDL3x8e3UIcOY+B5B+cSUMpIzziy4a9F35Jo0/EXADEE/gA"
+    + "4gAAAAAAAPA/RDEvMjDgAOIAAAAAAADwPwADowZCLyxL2F0re42D8+fiAAAAAAAAGEAAAPEAoQLfMEncQWHxAIJt"
+    + "Dy2WQRQU4gAAAAAAABhAAAHxAKEC3zBJ3EFh8QCCbQ8tlkEUFOAAAvEAoQLfMEncQWHxAIJtDy2WQRQUhb0XuC4n"
+    + "QY1oAMQAYfEBHTOQRad54j/xAQAAAAAAABBAAgAA"
+
+test "a save from before there were fades reads as never faded, and can be faded" {
+  unfaded_bytes = codec.from_base64(unfaded_base64) else panic("it's base64")
+  var player = each(json.try_decode<Bandit>(unfaded_json), bytes.try_decode<Bandit>(unfaded_bytes))
+    else panic("it didn't read back")
+
+  player.fade(1.0)
+  expect json.encode(player) == unfaded_json
+  expect player.fresh_rewards() == 2.0 and player.freshness(2) == 1.0
+
+  player.fade(0.5)
+  player.report(2, 6.0)
+  expect player.estimates([], player.log[0].options)[0].expected.is_near(3.6, 1e-12)
+  expect player.fresh_rewards() == 1.5
+}
