@@ -3,6 +3,7 @@
 import math
 import ./decision { Decision }
 import ./lottery { Lottery }
+import ./scaling
 
 pub data Score {
   // The estimated reward for each decision. It's unbiased, but can fall outside the rewards' range.
@@ -39,9 +40,10 @@ pub ScoreError is Shown {
   }
 }
 
-// Scores a policy from the name that it picks for each decision.
-internal fn of_picks(log: [Decision], picks: [Text], unreported: Unreported) -> Score {
+// Returns each decision's weight, from the name that a policy picks for it.
+internal fn weigh_picks(log: [Decision], picks: [Text]) -> List<F64> {
   proved require picks.size == log.size
+  claim if succeeds { result.size == log.size }
   claim (fails :no_chance(_, _)) == any at, entry in log { not had_chance(entry, picks[at]) }
 
   var weights = List<F64>()
@@ -51,7 +53,7 @@ internal fn of_picks(log: [Decision], picks: [Text], unreported: Unreported) -> 
     weights.push(if entry.option().name == name { weight(entry, 1, 1) } else { 0.0 })
   }
 
-  summarize(log, weights, unreported)
+  weights
 }
 
 // Whether an eligible option had this name, and a probability above 0.
@@ -69,9 +71,10 @@ fn gave_chance(entry: Decision, name: Str) -> Bool {
   false
 }
 
-// Scores a policy from its probabilities for each decision's options.
-internal fn of_lotteries(log: [Decision], lotteries: [Lottery], unreported: Unreported) -> Score {
+// Returns each decision's weight, from a policy's probabilities for its options.
+internal fn weigh_lotteries(log: [Decision], lotteries: [Lottery]) -> List<F64> {
   proved require lotteries.size == log.size
+  claim if succeeds { result.size == log.size }
   claim (fails :no_chance(_, _) or fails :wrong_lottery_size(_))
     == any at, entry in log { not is_covered(entry, lotteries[at]) }
 
@@ -82,7 +85,7 @@ internal fn of_lotteries(log: [Decision], lotteries: [Lottery], unreported: Unre
     weights.push(weight(entry, odds.tickets[entry.chosen], odds.total))
   }
 
-  summarize(log, weights, unreported)
+  weights
 }
 
 // Whether the log gave a chance to every option that the policy does.
@@ -127,7 +130,7 @@ internal spec fn is_finite(score: Score) -> Bool {
     and (score.standard_error else 0.0).is_finite()
 }
 
-fn summarize(log: [Decision], all_weights: [F64], unreported: Unreported) -> Score {
+internal fn summarize(log: [Decision], all_weights: [F64], unreported: Unreported) -> Score {
   proved require all_weights.size == log.size
   claim succeeds or fails :no_reward(_) or fails :no_evidence or fails :not_finite
   claim if succeeds { counts_decisions(result, log, unreported) }
@@ -136,12 +139,7 @@ fn summarize(log: [Decision], all_weights: [F64], unreported: Unreported) -> Sco
 
   var weights = List<F64>(), weighted_rewards = List<F64>()
   for at, entry in log {
-    reward = entry.reward else match unreported {
-      :refuse => fail ScoreError.no_reward(entry.id)
-      :skip => continue
-      :count_as(assumed) => assumed
-    }
-
+    reward = scored_reward(entry, unreported) else continue
     weights.push(all_weights[at])
     weighted_rewards.push(all_weights[at] * reward)
   }
@@ -165,6 +163,16 @@ fn summarize(log: [Decision], all_weights: [F64], unreported: Unreported) -> Sco
   }
 }
 
+// Returns none if the decision is to be skipped.
+fn scored_reward(entry: Decision, unreported: Unreported) -> F64? {
+  if entry.reward is some(reward) { return reward }
+  match unreported {
+    :refuse => fail ScoreError.no_reward(entry.id)
+    :skip => none
+    :count_as(assumed) => assumed
+  }
+}
+
 fn error_of_mean(terms: [F64], mean: F64) -> F64? {
   if terms.size < 2 { return none }
 
@@ -178,4 +186,77 @@ fn error_of_mean(terms: [F64], mean: F64) -> F64? {
   count = F64(terms.size)
   squares = math.sum_of(terms, term => ((term - mean) / unit).powi(2))
   unit * (squares / (count - 1.0) / count).sqrt()
+}
+
+// Like `summarize`, but each decision counts by its share of the scored decisions' freshness.
+internal fn summarize_recent(
+  log: [Decision],
+  all_weights: [F64],
+  freshness: [F64],
+  unreported: Unreported,
+) -> Score {
+  proved require all_weights.size == log.size and freshness.size == log.size
+  claim succeeds or fails :no_reward(_) or fails :no_evidence or fails :not_finite
+  claim if succeeds { counts_decisions(result, log, unreported) }
+  claim if succeeds { is_finite(result) }
+  claim (fails :no_reward(_)) == (unreported is :refuse and log.any(entry => entry.reward is none))
+
+  var shares = List<F64>(), weights = List<F64>(), terms = List<F64>()
+  for at, entry in log {
+    reward = scored_reward(entry, unreported) else continue
+    if freshness[at] == 0.0 { continue }
+    shares.push(freshness[at])
+    weights.push(all_weights[at])
+    terms.push(all_weights[at] * reward)
+  }
+
+  if weights.all(weight => weight == 0.0) { fail ScoreError.no_evidence }
+
+  // The plain score's refusals apply too, whatever the freshness.
+  plain = summarize(log, all_weights, unreported)
+
+  // Freshness and rewards can each be of any size, so their products could underflow or overflow.
+  _ = scaling.rescale(edit shares)
+  exponent = scaling.rescale(edit terms)
+  var evidence = List.filled_by(shares.size, at => shares[at] * weights[at])
+
+  total = math.exact_dot(shares, terms)
+  mean = (total / math.exact_sum(shares)).ldexp(exponent)
+  standard_error = error_of_weighted_mean(shares, terms).map(error => error.ldexp(exponent))
+  normalized_mean = (total / math.exact_sum(evidence)).ldexp(exponent)
+  if not mean.is_finite() or not normalized_mean.is_finite() { fail ScoreError.not_finite }
+  if standard_error is some(error) and not error.is_finite() { fail ScoreError.not_finite }
+
+  // The decisions that agree with the policy may all be far staler than the rest.
+  _ = scaling.rescale(edit evidence)
+  Score {
+    mean,
+    standard_error,
+    normalized_mean,
+    decisions: plain.decisions,
+    effective_decisions: math.exact_sum(evidence).powi(2) / math.dot(evidence, evidence),
+  }
+}
+
+// Returns √(Σ p(term − mean)² × Q / (1 − Q)), where p is a share over their total, and Q is Σ p².
+// If one p is nearly 1, then 1 − Q and that term's deviation are tiny, and finding them by plain
+// subtraction would leave only rounding.
+fn error_of_weighted_mean(shares: [F64], terms: [F64]) -> F64? {
+  require shares.size == terms.size
+
+  if terms.size < 2 { return none }
+  freshest = try shares.find_max_by(share => share)
+  offsets = terms.map(term => term - terms[freshest])
+  total = math.exact_sum(shares)
+  mean = math.exact_dot(shares, offsets) / total
+  squares = math.sum_of_pairs(shares, offsets, (share, offset) => share * (offset - mean).powi(2))
+
+  // 1 − Q is the sum of the products of every two different p's.
+  var pairs = 0.0, earlier = 0.0
+  for share in shares {
+    pairs += 2.0 * share * earlier
+    earlier += share
+  }
+
+  (squares / pairs * (math.dot(shares, shares) / total)).sqrt()
 }
