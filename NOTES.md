@@ -35,3 +35,4 @@ None.
 - Once `fresh_rewards()` has faded to 0, the estimates are exactly a new bandit's.
 - A `keep` of -0.0 counts as 0.
 - A fade also fails with `:overflow` if the bandit's count of halvings wouldn't fit in an Int, which takes a damaged save or over 10¹⁵ fades.
+- A fade turns a weight of the fit that's below about 1e-308 into 0, since such numbers would slow every call.

@@ -15,6 +15,10 @@ import ./scaling
 // Memory runs out long before this limit, where the model would take a petabyte.
 pub type FeatureCount = Int where 0 <= it < 1 << 24
 
+// An item of R that's this share of the size that R started at is far below an estimate's rounding,
+// even for the largest features.
+const negligible = 1e-100
+
 pub data Estimate {
   // The reward that the fit predicts.
   expected: F64,
@@ -178,8 +182,8 @@ pub fn Model.fade(edit self, keep: F64, regularization: F64) -> Bool {
   growth = 1.0.hypot(lost / keep.sqrt())
   var root = @root.map(row => row.map(item => growth * item))
 
-  // The regularization that it lost is then put back. Weights can grow on the way, though they end
-  // up smaller.
+  // The regularization that it lost is then put back. The weights are scaled for that, since they
+  // can grow a lot on the way.
   var weights = copy @weights
   exponent = scaling.rescale(edit weights)
   for term in 0..weights.size {
@@ -187,12 +191,24 @@ pub fn Model.fade(edit self, keep: F64, regularization: F64) -> Bool {
   }
 
   for edit weight in weights { weight = weight.ldexp(exponent) }
+
+  // What's left of a feature that's no longer seen would end up as subnormal numbers, which round
+  // back to themselves and make every call many times slower.
+  drop_below(edit weights, F64.smallest_normal())
+  for edit row in root { drop_below(edit row, negligible / regularization.sqrt()) }
+
   if not weights.all(weight => weight.is_finite()) { return false }
   if not root.all(row => row.all(item => item.abs() <= 1e200)) { return false }
 
   @weights = weights
   @root = root
   true
+}
+
+fn drop_below(edit numbers: [F64], smallest: F64) {
+  for edit number in numbers {
+    if number.abs() < smallest { number = 0.0 }
+  }
 }
 
 // Adds pull² to one term's regularization, by learning a reward of 0 for terms that are all 0

@@ -153,3 +153,18 @@ test "fading doesn't move an uncertainty that's at its limit" {
   for _ in 0..2000 { expect model.fade(keep, regularization) }
   expect (model.root[0][0] * regularization.sqrt()).is_near(1.0, 1e-14)
 }
+
+// A processor can take 100 times as long over a subnormal number, and one that's multiplied by more
+// than a half can round back to itself for good.
+test "a feature that's no longer seen fades without leaving subnormal numbers" {
+  var model = Model(0, 2, 1.0)
+  expect model.learn([], [0.0, 1.0], 1.0)
+  for _ in 0..3000 {
+    expect model.learn([], [1.0, 0.0], 1.0)
+    expect model.fade(0.75, 1.0)
+    numbers = model.weights + model.root.join([])
+    expect numbers.all(number => number == 0.0 or number.abs() >= F64.smallest_normal())
+  }
+
+  expect model.weights[2] == 0.0 and model.root[2][..2] == [0.0, 0.0]
+}
