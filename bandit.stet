@@ -460,7 +460,7 @@ pub fn Bandit.remove_before(edit self, id: Int) -> List<Decision> {
   kept = @log.split_off(count)
   var removed = replace(edit @log, kept)
   removed.shrink_to_fit()  // It has room for the whole log, and the caller may keep it.
-  @kept_at_choices.remove_range(0, max(@kept_at_choices.size - @log.size, 0))
+  @kept_at_choices = copy @kept_at_choices.last_items(@log.size)
   @removed_rewards += removed.count(entry => entry.reward is not none)
   removed
 }

@@ -32,6 +32,22 @@ test "memory goes by the number of decisions, however they're removed" (
   expect tasks.isolated(limits, () => archive(decisions, window, batch)) == decisions
 }
 
+// Fades many times for each decision, and only keeps the last few decisions.
+fn fade_often(decisions: Int) -> Int {
+  var player = Bandit(Settings { situation_size: 0, option_size: 0 }, 1)
+  for _ in 0..decisions {
+    player.report(player.choose([], [Option { name: "only", features: [] }]).id, 1.0)
+    for _ in 0..4 { player.fade(0.99) }
+    _ = player.remove_before(player.next_id - 3)
+  }
+
+  player.rewards_learned()
+}
+
+test "memory doesn't grow with the number of fades" {
+  expect tasks.isolated(tasks.Limits { memory: 16 << 10 }, () => fade_often(5000)) == 5000
+}
+
 // The README gives 4d² bytes. The rest is for the weights, each row's list and the task itself.
 fn expect_stated_size(settings: Settings) {
   d = (settings.situation_size + 1) * (settings.option_size + 1)
