@@ -46,6 +46,9 @@ demo/main.stet is a longer example, in which the eligible options vary. Build it
 | `log`, `decision(id)` | The logged decisions. Each has its `situation`, `options`, `lottery`, `chosen` position and `reward`. |
 | `remove_before(id)` | Hands over older decisions, which then take no more rewards. The log grows until you call it. |
 | `skip_to(id)`, `next_id` | Sets, or reads, the next decision's id. A skip to below `next_id` fails with `:backward`. |
+| `fade(keep)` | Makes every decision so far count for less. See below. |
+| `freshness(id)` | How much a logged decision counts, from 1 down to 0. It's none for any other id. |
+| `rewards_learned()`, `fresh_rewards()` | How many rewards it has learned from, and their total freshness. |
 
 | Setting | Default | Meaning |
 |-|-|-|
@@ -53,13 +56,38 @@ demo/main.stet is a longer example, in which the eligible options vary. Build it
 | `regularization` | 1 | How strongly the weights are pulled toward 0. Below 1e-24, every request is refused. |
 | `optimism` | 1 | The optimistic estimate is `expected + optimism * uncertainty`. Use about the size of your rewards. |
 | `exploration` | `Probability(1, 20)` | This much is shared evenly among the eligible options, and the rest among those that tie for best. With 0, few other policies can be scored. |
-| `reward_range` | none | With `RewardRange { lowest: 0.0, highest: 1.0 }`, any finite reward below 0 or above 1 fails with `:out_of_range`, and its decision still waits. Both ends have to be finite, and in order. Set it if you can, since one wild reward can skew the fit for good. |
+| `reward_range` | none | With `RewardRange { lowest: 0.0, highest: 1.0 }`, any finite reward below 0 or above 1 fails with `:out_of_range`, and its decision still waits. Both ends have to be finite, and in order. Set it if you can, since one wild reward can skew the fit until it has faded away. |
 
 An option ties for best if its optimistic estimate falls short of the highest by at most 10⁻¹² × (|expected| + optimism × uncertainty), by its own figures, so that rounding doesn't pick a favorite.
 
 The model has a constant, a weight for each feature, and one for each pair of a situation's feature and an option's. It doesn't learn from names, so give options different features, by `one_hot` if they have no others. Features work best from about -1 to 1. A request is refused if a feature, or a pair's product, is over 10¹² × √regularization, since rounding would soon spoil the fit.
 
 A `Lottery` keeps probabilities as whole `tickets` out of a `total`, and its `probability(position)` is a fraction in lowest terms.
+
+## Letting old rewards fade
+If tastes change, call `fade(keep)` on a timer. Each decision has a freshness, which starts at 1, and a fade multiplies it by `keep`, whether the decision is rewarded, waiting or removed. A reward counts in the fit by its decision's freshness, whenever you report it. The regularization never fades, so uncertainty grows back toward a new bandit's, and a neglected option gets tried again.
+
+Choose a half-life, which is how long a reward takes to lose half its weight, and work out `keep` from the time between fades:
+
+```stet
+import my/bandit { Bandit }
+
+// Called every hour with a half-life of a week, it keeps about 0.9959.
+fn let_time_pass(edit layouts: Bandit, elapsed: Duration, half_life: Duration) {
+  layouts.fade(0.5.pow(elapsed.float_seconds() / half_life.float_seconds()))
+}
+```
+**Too short a half-life makes for worse choices,** since the bandit forgets what it knew and keeps trying poor options. `fresh_rewards()` settles at about 1.44 times the rewards in one half-life, which has to be enough to tell your options apart. In test/changing_tastes.stet, the best options change, and there's a fade after every 1,000 decisions. This is how often it typically chooses the best one, from 10,000 to 20,000 decisions later:
+
+| `keep` | Half-life, in decisions | Best choices |
+|-:|-:|-:|
+| 1 | never fades | 1% |
+| 0.9 | 6,600 | 94% |
+| 0.1 | 300 | 73% |
+
+A `keep` of 1 changes nothing, and 0 gives exactly a new bandit's estimates. A freshness that's too small for an F64 is 0, and such a decision's reward is checked, logged and counted, but teaches nothing. A `keep` that's NaN or outside 0 to 1 fails with `:bad_keep`, and a fade that would overflow the fit fails with `:overflow`.
+
+A fade costs as much as many decisions (see Speed), and adds about 10⁻¹⁶ of rounding that only fades with the rewards. So a few dozen fades in each half-life are better than one for each decision.
 
 ## Saving and restarting
 A `Bandit` and a `Decision` can be saved with `json.encode` or `bytes.encode`. A bandit that's read back knows only what had happened when it was saved. It would give out later ids again, and learn a lost decision's late reward for a new one. So before it chooses, skip to a number above any id that you could have handed out:
@@ -76,7 +104,7 @@ fn restart(saved: Str) -> Bandit {
 ```
 The time in microseconds will do if the clock doesn't go back, and you average under a million decisions a second. Ids don't say which bandit they came from, so skip a new bandit too, if an earlier one may have crashed before its first save.
 
-The log, the fit and the choices to come stay as they were, and decisions that were waiting still take rewards. A reward for a skipped id fails with `:unknown_decision`, or with `:removed` once a later `remove_before` has passed it. Skips are saved, and their length costs neither time nor memory. They leave gaps in the ids, so to keep the last n decisions, take `remove_before`'s id from `log`, and not from `next_id - n`.
+The log, the fit and the choices to come stay as they were, and decisions that were waiting still take rewards. A reward for a skipped id fails with `:unknown_decision`, or with `:removed` once a later `remove_before` has passed it. Freshness and skips are saved, and a skip's length costs neither time nor memory. Skips leave gaps in the ids, so to keep the last n decisions, take `remove_before`'s id from `log`, and not from `next_id - n`.
 
 ## Scoring another policy
 `score(log, policy)` takes a function from a situation and its options to an option's name. `score_random(log, policy)` takes one that returns a `Lottery`, such as `Lottery.even(options.size)`, `Lottery.of(tickets)` or a bandit's `lottery`. A policy that was fitted to the same log will score too well, so score it on other decisions.
@@ -88,6 +116,16 @@ The log, the fit and the choices to come stay as they were, and decisions that w
 | `decisions`, `effective_decisions` | How many were scored, and how many they're worth. If the second is small, trust neither the mean nor its error. |
 
 Scoring fails with `:no_chance` if the policy could pick an option that had probability 0 in some decision, or wasn't eligible there. It fails with `:no_evidence` if the policy never agrees with a logged choice. It fails with `:no_reward` if a decision has none, unless you add `:skip` or `:count_as(0.0)` as the last argument. If you only report successes, use `:count_as(0.0)` here, but the bandit itself needs the zeros reported in order to learn.
+
+`score` and `score_random` ignore freshness. To ask how a policy would do now, call a bandit's `score_recent(policy)` or `score_recent_random(policy)`, which score its own log and take the same last argument. For each scored decision, let p be its share of their total freshness, w the policy's probability of its choice divided by the logged one, and r its reward. Let Q be Σ p².
+
+| In a recent score | It's |
+|-|-|
+| `mean`, `normalized_mean` | Σ pwr, and Σ pwr / Σ pw. |
+| `standard_error` | √(Σ p(wr − mean)² × Q / (1 − Q)), or none unless two scored decisions have a freshness above 0. |
+| `decisions`, `effective_decisions` | How many were scored, whatever their freshness, and (Σ pw)² / Σ (pw)². |
+
+The refusals above apply to every logged decision, even one of freshness 0, until you remove it. It's also `:no_evidence` if no scored decision with a freshness above 0 agrees with the policy.
 
 **Pass each decision only once.** One that's passed twice counts twice, so a log that's passed twice gets an error about 30% too small. Scoring doesn't compare ids, since the logs of several bandits can be scored together.
 
@@ -101,6 +139,14 @@ With d = (situation_size + 1) × (option_size + 1), the model takes about 4d² b
 | 50 | 20 | 100 | 1.2 ms |
 | 4 | 4 | 100,000 | 20 ms |
 
+A fade takes time in proportion to d³, which is less than half as long as learning d rewards in the models below, however long the log is. It needs a second copy of the model while it runs. Once a bandit has been faded, each new decision in its log takes 16 more bytes. These times are from test/many_fades.stet, where choosing and fading a million times with no features takes 0.4 s.
+
+| Situation features | Option features | To fade |
+|-:|-:|-:|
+| 4 | 4 | 16 µs |
+| 10 | 10 | 0.5 ms |
+| 50 | 20 | 0.2 s |
+
 ## What's proved
 **Choosing**
 - A bandit starts with the settings and the seed that you gave it.
@@ -110,17 +156,23 @@ With d = (situation_size + 1) × (option_size + 1), the model takes about 4d² b
 - A request is refused if it has no options, a repeated name, the wrong number of features, or a feature that isn't finite or is over the limit. Any other request can fail only with `:overflow`, or with `:too_many_tickets` if the exploration's denominator times the square of the number of options doesn't fit in an Int. That ordinary ones don't get `:overflow` is only tested.
 
 **Learning**
-- Whatever calls are made on a bandit, at most one reward is accepted for a decision. The model learns once from each, with that decision's situation and chosen option.
+- Whatever calls are made on a bandit, at most one reward is accepted for a decision. The model learns once from each, with that decision's situation, chosen option and freshness.
 - A reward outside your `reward_range` is never learned or logged.
 - A finite reward for a decision that's waiting fails with `:out_of_range` just if it's outside that range, and otherwise can fail only with `:overflow`. That an ordinary one is accepted is only tested. `:already_reported` always means that the decision has a reward in the log.
 - A decision in the log never changes, except to gain its reward.
 - A bandit's ids only rise, no two decisions in its log have the same one, and a skipped id never becomes a decision. A skip leaves the log, the fit and the generator alone, and fails only if it's backward. That ids stay safe across a crash is only tested, and depends on the number that you skip to.
-- A `choose`, a `report` or a `skip_to` that's refused changes nothing.
-- `choose`, `report`, `skip_to` and `remove_before` never panic, even on a bandit from a damaged save. That leaves out running out of memory.
+- A `choose`, a `report`, a `fade` or a `skip_to` that's refused changes nothing.
+- `choose`, `report`, `fade`, `skip_to` and `remove_before` never panic, even on a bandit from a damaged save. That leaves out running out of memory.
 - No feature or reward in the log, and no weight of the fit, is ever NaN or infinite. For the matrix behind the uncertainties, that's only tested.
 
+**Fading**
+- A fade leaves the log, the ids, the settings, the generator and `rewards_learned()` alone. A `keep` of 1 succeeds and changes nothing, and a fade by 0 that succeeds leaves exactly a new bandit's fit.
+- A fade fails with `:bad_keep` just if `keep` is NaN or outside 0 to 1, and otherwise can fail only with `:overflow`. That an ordinary one succeeds is only tested.
+- Just the logged decisions have a freshness, and no call but `fade` changes it. That it's the right number is only tested.
+- Apart from a few totals, fading stores at most one item for each logged decision.
+
 **Scoring**
-- `score` and `score_random` never give a score if your policy could pick an option that the log gave no chance. A policy that the log covers never gets `:no_chance`.
+- None of the four scoring calls gives a score if your policy could pick an option that the log gave no chance, however stale that decision is. A policy that the log covers never gets `:no_chance`.
 - A score counts every decision, unless you ask to skip those with no reward. With `:refuse`, a missing reward means that there's no score.
 - A score's two means and its error are never NaN or infinite. When scoring fails with `:not_finite` or `:no_evidence` is only tested.
 
@@ -128,14 +180,16 @@ The proofs about scoring are for a policy whose answer depends only on what it's
 
 ## What's only tested
 - The fit and its uncertainty agree with a textbook ridge regression, for tiny and huge numbers and for wide models. The fit is still right at the limit on features and after a long run, and the bandit learns.
+- After fades of every size, and with late rewards, the fit agrees with a textbook weighted one, and no option is more uncertain than it is to a new bandit. Freshness and `fresh_rewards()` agree with plain products, and a bandit that fades follows a change in tastes.
 - The matrix behind the uncertainties stays finite, on inputs of every size.
-- One-hot options that haven't been tried get the same chance.
+- One-hot options that haven't been tried get the same chance, even after fades.
 - Options are drawn as often as their probabilities say, and a `Probability` is in lowest terms.
 - The scores' arithmetic agrees with the textbook's, for weights of every size and each way of treating a missing reward. `mean` is unbiased, and `:refuse` is the default. A score is the same in any unit of reward from 1e-250 to 1e250.
-- A saved bandit goes on as the original would, with its skips, and saves from earlier versions still read.
-- A new model takes the memory that's given under Speed, and removed decisions take only their own.
+- Recent scores agree with their formulas, even if one decision has nearly all the freshness, and with the plain scores if there were no fades.
+- A saved bandit goes on as the original would, with its skips and fades, and saves from earlier versions still read.
+- A new model takes the memory that's given under Speed, and removed decisions take only their own. Memory doesn't grow with the number of fades.
 
 ## What's checked at run time
-The rules of a saved bandit or decision are checked as it's read, such as that its probabilities sum to one, that its ids rise, that its range is valid and holds every logged reward, and that it holds no NaN or infinity. A save has no checksum, so one whose numbers were changed to other finite ones may still read.
+The rules of a saved bandit or decision are checked as it's read, such as that its probabilities sum to one, that its ids rise, that its range is valid and holds every logged reward, that no freshness is above 1, and that it holds no NaN or infinity. A save has no checksum, so one whose numbers were changed to other finite ones may still read.
 
 An argument outside its stated range, as in `Probability(3, 2)`, a regularization of 0 or a `RewardRange` from 1 to 0, is a panic.

@@ -47,7 +47,7 @@ pub data Settings {
   optimism: Optimism = 1.0,
   // The probability that's shared evenly among all the eligible options.
   exploration: Probability = Probability(1, 20),
-  // A reward outside this range is refused, since one wild reward can skew the fit for good.
+  // A reward outside this range is refused, since one wild reward can skew the fit for a long time.
   reward_range: RewardRange? = none,
 }
 
