@@ -1,7 +1,8 @@
 # Notes
 
 ## Open questions about the spec
-None.
+1. What should `report_misses` do if my `reward_range` leaves out 0? The ticket gives every waiting decision a 0, and rule 7 forbids that one. Rule 7 is kept: the call fails with `:out_of_range`, unless it has no miss to report.
+2. What should it do if one of its zeros would overflow the fit, which takes rewards near 1e308? Rule 5 is kept: the call fails with `:overflow`, and none of its misses is reported, not even the earlier ones.
 
 ## Rules that must always hold
 1. Only an option that I said was eligible is ever chosen.
@@ -9,12 +10,15 @@ None.
 3. No decision is learned from twice, however often or late I report it.
 4. I never get a score, recent or not, for a policy that picks an option to which the log gave no chance.
 5. A call that's refused changes nothing, and a NaN or an infinity never gets into what has been learned or logged, even from a save.
-6. The estimates are those of a regularized linear fit to the rewards that I reported, in which each counts by its decision's freshness, whenever I reported it. An option ties for best if its optimistic estimate falls short of the highest by at most 10⁻¹² × (|expected| + optimism × uncertainty), by its own figures. Options that tie for best get equal probabilities, and no other gets more than its share of the exploration.
+6. The estimates are those of a regularized linear fit to the rewards that I reported, misses included, in which each counts by its decision's freshness, whenever I reported it. An option ties for best if its optimistic estimate falls short of the highest by at most 10⁻¹² × (|expected| + optimism × uncertainty), by its own figures. Options that tie for best get equal probabilities, and no other gets more than its share of the exploration.
 7. A reward outside my range is never learned or logged.
 8. A bandit's ids only rise, and a reward is only ever learned for the decision that has its id. Across a restore, that needs me to skip past every id that I handed out.
 9. A decision's freshness starts at 1, and each later fade multiplies it by `keep`. Nothing else changes it, and one that's too small for an F64 is 0.
 10. However much I fade, no option is more uncertain than it is to a new bandit, to within rounding.
 11. A fade leaves the logged records, the ids, the settings and the random draws to come alone. It takes no longer for a longer log, and memory doesn't grow with the number of fades.
+12. A `report_misses(before)` that succeeds is the same as reporting 0, oldest first, for each logged decision that's waiting and whose id is below `before`. It takes about as long, plus at most a look through the log.
+13. A reward that I reported is never replaced by a miss.
+14. `report_misses` leaves a decision whose id is `before` or above as it was.
 
 ## Other rules
 - The model keeps a weight for each pair of a situation's feature and an option's, as well as for each one alone.
