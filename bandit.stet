@@ -56,6 +56,10 @@ spec fn Settings.allows(self, reward: F64) -> Bool {
   range.lowest <= reward <= range.highest
 }
 
+fn Settings.is_out_of_range(self, reward: F64) -> Bool {
+  @reward_range is some(range) and (reward < range.lowest or reward > range.highest)
+}
+
 pub data Choice {
   // Pass this to `report`, with the reward. Each bandit counts from 0.
   id: Int,
@@ -353,16 +357,46 @@ pub fn Bandit.report(edit self, id: Int, reward: F64) fails ReportError {
   edit entry = @log[at]
   if entry.reward is not none { fail :already_reported }
   if not reward.is_finite() { fail :not_finite }
-  if @settings.reward_range is some(range) and (reward < range.lowest or reward > range.highest) {
-    fail :out_of_range
-  }
-
+  if @settings.is_out_of_range(reward) { fail :out_of_range }
   if not @model.learn(entry.situation, entry.option().features, reward, freshness) {
     fail :overflow
   }
 
   entry.set_reward(reward)
   if edit @fading is some(faded) { faded.add_reward(freshness) }
+}
+
+// Reports a reward of 0, oldest first, for each decision that's still waiting and whose id is below
+// `before`, and returns how many there were. If `report` would refuse one, it reports none of them.
+pub fn Bandit.report_misses(edit self, before: Int) -> Int fails ReportError {
+  misses = find_waiting(@log, before)
+  if misses.is_empty() { return 0 }
+  if @settings.is_out_of_range(0.0) { fail :out_of_range }
+
+  // Even a 0 can overflow the fit, so nothing changes until a copy has learned them all.
+  var model = @model, fading = @fading
+  for at in misses {
+    entry = @log[at]
+    freshness = @freshness_at(at)
+    if not model.learn(entry.situation, entry.option().features, 0.0, freshness) { fail :overflow }
+    if edit fading is some(faded) { faded.add_reward(freshness) }
+  }
+
+  @model = model
+  @fading = fading
+  for at in misses { @log[at].set_reward(0.0) }
+  misses.size
+}
+
+// Returns the positions of the decisions that have no reward and whose ids are below `before`.
+fn find_waiting(log: [Decision], before: Int) -> List<Int> {
+  var positions = List<Int>()
+  for at, entry in log {
+    if entry.id >= before { break }
+    if entry.reward is none { positions.push(at) }
+  }
+
+  positions
 }
 
 // Multiplies the freshness of every decision so far by `keep`, so that its reward counts for less,

@@ -214,6 +214,7 @@ type Few = Int where -2 <= it <= 7
 type Step =
   | choose(situation: Few, eligible: (Bool, Bool, Bool))
   | report(id: Few, reward: Few)
+  | report_misses(before: Few)
   | remove_before(Few)
   | skip_to(Few)
   | fade(Few)
@@ -268,6 +269,15 @@ test "it follows a plain model through any calls" (steps: Steps, seed: Int, has_
         }
 
         expect refusal(edit bandit, id) == reason
+      }
+      :report_misses(before) => {
+        missed = waiting.keys().filter(id => id < before)
+        expect bandit.report_misses(before) == missed.size
+        for id in missed {
+          samples.push(Sample { ..waiting[id], reward: 0.0, freshness: freshness[id] })
+        }
+
+        waiting.retain((id, _) => id >= before)
       }
       :remove_before(id) => {
         expect bandit.remove_before(id).map(entry => entry.id) == logged.filter(other => other < id)
