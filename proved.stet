@@ -4,11 +4,13 @@ import ./bandit { Bandit, Option }
 pub type Call =
   | choose(List<F64>, List<Option>)
   | report(Int, F64)
+  | report_misses(Int)
   | remove_before(Int)
   | skip_to(Int)
   | fade(F64)
 
-// However many calls are made, and in whatever order, at most one reward is accepted for an id.
+// However many calls are made, and in whatever order, at most one reward is accepted for an id,
+// counting a miss as one.
 pub fn count_accepted(edit learner: Bandit, id: Int, calls: [Call]) -> Int {
   claim result <= 1
 
@@ -24,6 +26,11 @@ pub fn count_accepted(edit learner: Bandit, id: Int, calls: [Call]) -> Int {
       :report(other, reward) => {
         learner.report(other, reward) catch _ { continue }
         if other == id { accepted += 1 }
+      }
+      :report_misses(before) => {
+        was_waiting = learner.decision(id) is some(entry) and entry.reward is none
+        _ = learner.report_misses(before) catch _ { continue }
+        if was_waiting and id < before { accepted += 1 }
       }
     }
   }
