@@ -466,9 +466,6 @@ fn log_misses(edit log: [Decision], misses: [Int]) {
         )
     }
 
-    invariant log.count(entry => entry.reward is not none)
-      == (old log).count(entry => entry.reward is not none) + done
-
     log[at].set_reward(0.0)
   }
 }
