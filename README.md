@@ -41,6 +41,7 @@ demo/main.stet is a longer example, in which the eligible options vary. Build it
 | `Bandit(settings, seed)` | Makes a bandit. The same seed and calls give the same choices. |
 | `choose(situation, options)` | Picks one of the options and logs it. Returns the decision's `id`, and the option's `name`, `position` and `probability`. |
 | `report(id, reward)` | Learns from a reward, where more is better. It can come late or out of order. A second one fails with `:already_reported`. |
+| `report_misses(before)` | Reports a 0 for each waiting decision whose id is below `before`, and returns how many there were. See below. |
 | `estimates(situation, options)` | Returns each option's `expected` reward and `uncertainty`. |
 | `lottery(situation, options)` | Returns the probabilities that `choose` would use now. |
 | `log`, `decision(id)` | The logged decisions. Each has its `situation`, `options`, `lottery`, `chosen` position and `reward`. |
@@ -63,6 +64,26 @@ An option ties for best if its optimistic estimate falls short of the highest by
 The model has a constant, a weight for each feature, and one for each pair of a situation's feature and an option's. It doesn't learn from names, so give options different features, by `one_hot` if they have no others. Features work best from about -1 to 1. A request is refused if a feature, or a pair's product, is over 10¹² × √regularization, since rounding would soon spoil the fit.
 
 A `Lottery` keeps probabilities as whole `tickets` out of a `total`, and its `probability(position)` is a fraction in lowest terms.
+
+## When only clicks are reported
+The bandit can't learn from clicks alone, and in test/only_clicks.stet it then chooses the best of four options 12% of the time. With the misses too, that's about 96%. So report each click as it happens, note `next_id` on a timer, and pass it to `report_misses` once those decisions have had their time to be clicked:
+
+```stet
+import my/bandit { Bandit, Decision }
+
+// Called every ten minutes, it gives each decision 10 to 20 minutes to be clicked. Start `noted` at 0.
+fn on_timer(edit layouts: Bandit, edit noted: Int) -> List<Decision> {
+  _ = layouts.report_misses(noted)
+  finished = layouts.remove_before(noted)  // Leave this out to keep them in the log.
+  noted = layouts.next_id
+  finished
+}
+```
+**Call `report_misses` before `remove_before`,** since a decision that's removed while it's waiting is never learned from.
+
+It's the same as reporting 0.0 for each of those decisions, oldest first. They stay in the log, and a click that comes later fails with `:already_reported`. `before` can be any number, and removed and skipped ids are passed over. A bandit that's read back doesn't know of the clicks since its save, so report those again first if you can, or they'll count as misses.
+
+If there's no miss to report, it returns 0. Otherwise it fails with `:out_of_range` if your `reward_range` leaves out 0, and with `:overflow` if one of the zeros would overflow the fit, which takes enormous rewards. Either way it reports none of them, and they all still wait. To get past a decision that overflows, call `report` for each of the others.
 
 ## Letting old rewards fade
 If tastes change, call `fade(keep)` on a timer. Each decision has a freshness, which starts at 1, and a fade multiplies it by `keep`, whether the decision is rewarded, waiting or removed. A reward counts in the fit by its decision's freshness, whenever you report it. The regularization never fades, so uncertainty grows back toward a new bandit's, and a neglected option gets tried again.
@@ -115,7 +136,7 @@ The log, the fit and the choices to come stay as they were, and decisions that w
 | `normalized_mean` | The weighted average of the rewards, which is slightly biased but usually steadier. |
 | `decisions`, `effective_decisions` | How many were scored, and how many they're worth. If the second is small, trust neither the mean nor its error. |
 
-Scoring fails with `:no_chance` if the policy could pick an option that had probability 0 in some decision, or wasn't eligible there. It fails with `:no_evidence` if the policy never agrees with a logged choice. It fails with `:no_reward` if a decision has none, unless you add `:skip` or `:count_as(0.0)` as the last argument. If you only report successes, use `:count_as(0.0)` here, but the bandit itself needs the zeros reported in order to learn.
+Scoring fails with `:no_chance` if the policy could pick an option that had probability 0 in some decision, or wasn't eligible there. It fails with `:no_evidence` if the policy never agrees with a logged choice. It fails with `:no_reward` if a decision has none, unless you add `:skip` or `:count_as(0.0)` as the last argument. If you only report successes, use `:count_as(0.0)` for the decisions that `report_misses` has yet to reach. That only affects the score, and teaches the bandit nothing.
 
 `score` and `score_random` ignore freshness. To ask how a policy would do now, call a bandit's `score_recent(policy)` or `score_recent_random(policy)`, which score its own log and take the same last argument. For each scored decision, let p be its share of their total freshness, w the policy's probability of its choice divided by the logged one, and r its reward. Let Q be Σ p².
 
@@ -139,6 +160,8 @@ With d = (situation_size + 1) × (option_size + 1), the model takes about 4d² b
 | 50 | 20 | 100 | 1.2 ms |
 | 4 | 4 | 100,000 | 20 ms |
 
+`report_misses` takes as long as reporting its zeros one at a time, plus a look through the log up to `before`. If it finds any, it also makes a second copy of the model while it runs, which is quicker than learning one reward. In test/many_misses.stet, a million misses with no features take 0.1 s.
+
 A fade takes time in proportion to d³, which is less than half as long as learning d rewards in the models below, however long the log is. It needs a second copy of the model while it runs. Once a bandit has been faded, each new decision in its log takes 16 more bytes. These times are from test/many_fades.stet, where choosing and fading a million times with no features takes 0.4 s.
 
 | Situation features | Option features | To fade |
@@ -156,14 +179,19 @@ A fade takes time in proportion to d³, which is less than half as long as learn
 - A request is refused if it has no options, a repeated name, the wrong number of features, or a feature that isn't finite or is over the limit. Any other request can fail only with `:overflow`, or with `:too_many_tickets` if the exploration's denominator times the square of the number of options doesn't fit in an Int. That ordinary ones don't get `:overflow` is only tested.
 
 **Learning**
-- Whatever calls are made on a bandit, at most one reward is accepted for a decision. The model learns once from each, with that decision's situation, chosen option and freshness.
+- Whatever calls are made on a bandit, at most one reward is accepted for a decision, counting a miss as one. The model learns once from each, with that decision's situation, chosen option and freshness.
 - A reward outside your `reward_range` is never learned or logged.
 - A finite reward for a decision that's waiting fails with `:out_of_range` just if it's outside that range, and otherwise can fail only with `:overflow`. That an ordinary one is accepted is only tested. `:already_reported` always means that the decision has a reward in the log.
 - A decision in the log never changes, except to gain its reward.
 - A bandit's ids only rise, no two decisions in its log have the same one, and a skipped id never becomes a decision. A skip leaves the log, the fit and the generator alone, and fails only if it's backward. That ids stay safe across a crash is only tested, and depends on the number that you skip to.
-- A `choose`, a `report`, a `fade` or a `skip_to` that's refused changes nothing.
-- `choose`, `report`, `fade`, `skip_to` and `remove_before` never panic, even on a bandit from a damaged save. That leaves out running out of memory.
+- A `choose`, a `report`, a `report_misses`, a `fade` or a `skip_to` that's refused changes nothing.
+- `choose`, `report`, `report_misses`, `fade`, `skip_to` and `remove_before` never panic, even on a bandit from a damaged save. That leaves out running out of memory.
 - No feature or reward in the log, and no weight of the fit, is ever NaN or infinite. For the matrix behind the uncertainties, that's only tested.
+
+**Misses**
+- A `report_misses(before)` that succeeds logs a 0 for each waiting decision below `before`, and teaches them to the model oldest first. It returns how many there were, and `rewards_learned()` rises by as many. That `fresh_rewards()` counts them is only tested.
+- It never replaces a reward that's in the log, and leaves a decision whose id is `before` or above as it was. It leaves the ids, the settings and the generator alone.
+- With no miss to report, it returns 0 and changes nothing. Otherwise it fails with `:out_of_range` just if your range leaves out 0, and can fail in no other way but `:overflow`. That ordinary misses are accepted is only tested.
 
 **Fading**
 - A fade leaves the log, the ids, the settings, the generator and `rewards_learned()` alone. A `keep` of 1 succeeds and changes nothing, and a fade by 0 that succeeds leaves exactly a new bandit's fit.
@@ -181,6 +209,7 @@ The proofs about scoring are for a policy whose answer depends only on what it's
 ## What's only tested
 - The fit and its uncertainty agree with a textbook ridge regression, for tiny and huge numbers and for wide models. The fit is still right at the limit on features and after a long run, and the bandit learns.
 - After fades of every size, and with late rewards, the fit agrees with a textbook weighted one, and no option is more uncertain than it is to a new bandit. Freshness and `fresh_rewards()` agree with plain products, and a bandit that fades follows a change in tastes.
+- `report_misses` leaves exactly the save that reporting each 0 by hand would, and a bandit that's told only of clicks and calls it learns.
 - The matrix behind the uncertainties stays finite, on inputs of every size.
 - One-hot options that haven't been tried get the same chance, even after fades.
 - Options are drawn as often as their probabilities say, and a `Probability` is in lowest terms.
