@@ -83,7 +83,7 @@ fn on_timer(edit layouts: Bandit, edit noted: Int) -> List<Decision> {
 
 It's the same as reporting 0.0 for each of those decisions, oldest first. They stay in the log, and a click that comes later fails with `:already_reported`. `before` can be any number, and removed and skipped ids are passed over. A bandit that's read back doesn't know of the clicks since its save, so report those again first if you can, or they'll count as misses.
 
-If there's no miss to report, it returns 0. Otherwise it fails with `:out_of_range` if your `reward_range` leaves out 0, and with `:overflow` if one of the zeros would overflow the fit, which takes enormous rewards. Either way it reports none of them, and they all still wait. To get past a decision that overflows, call `report` for each of the others.
+If there's no miss to report, it returns 0. Otherwise it fails with `:out_of_range` if your `reward_range` leaves out 0, and with `:overflow` if one of the zeros would overflow the fit, which takes enormous rewards. Either way it reports none of them, and they all still wait. To get past a decision that overflows, report the zeros one at a time, and then remove the decision that was refused.
 
 ## Letting old rewards fade
 If tastes change, call `fade(keep)` on a timer. Each decision has a freshness, which starts at 1, and a fade multiplies it by `keep`, whether the decision is rewarded, waiting or removed. A reward counts in the fit by its decision's freshness, whenever you report it. The regularization never fades, so uncertainty grows back toward a new bandit's, and a neglected option gets tried again.
@@ -160,7 +160,7 @@ With d = (situation_size + 1) × (option_size + 1), the model takes about 4d² b
 | 50 | 20 | 100 | 1.2 ms |
 | 4 | 4 | 100,000 | 20 ms |
 
-`report_misses` takes as long as reporting its zeros one at a time, plus a look through the log up to `before`. If it finds any, it also makes a second copy of the model while it runs, which is quicker than learning one reward. In test/many_misses.stet, a million misses with no features take 0.1 s.
+`report_misses` takes as long as reporting its zeros one at a time, plus a look through the log up to `before`. If it finds any, it also makes a second copy of the model while it runs, which takes about as long as learning one reward. In test/many_misses.stet, a million misses with no features take 0.1 s.
 
 A fade takes time in proportion to d³, which is less than half as long as learning d rewards in the models below, however long the log is. It needs a second copy of the model while it runs. Once a bandit has been faded, each new decision in its log takes 16 more bytes. These times are from test/many_fades.stet, where choosing and fading a million times with no features takes 0.4 s.
 
