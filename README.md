@@ -171,43 +171,52 @@ A fade takes time in proportion to d³, which is less than half as long as learn
 | 50 | 20 | 0.2 s |
 
 ## What's proved
+The proofs leave out three things, which are only tested:
+- **That the numbers are right.** That goes for the estimates, freshness, `fresh_rewards()` and the scores. With large features, the estimates can be wrong (see "What's only tested").
+- **That an ordinary call succeeds.** The proofs would still hold if ordinary requests, rewards, misses and fades failed with `:overflow`, or ordinary scores with `:not_finite` or `:no_evidence`.
+- **What happens across a restart.** The rules are about one bandit. One that's read back doesn't know of the ids and rewards since its save, so its ids are safe only if you skip far enough.
+
 **Choosing**
 - A bandit starts with the settings and the seed that you gave it.
 - A choice is one of the options that you passed, and had a probability above 0.
-- A decision's probabilities are exact fractions that sum to one. The exploration is shared evenly, and the rest goes evenly to the options that tie for best, by the rule above in F64 arithmetic. With any exploration, none of them is 0. That the estimates themselves are right is only tested.
+- A decision's probabilities are exact fractions that sum to one. The exploration is shared evenly, and the rest goes evenly to the options that tie for best, by the rule above in F64 arithmetic. If the exploration is above 0, every option has a chance.
 - The choice comes from a single draw among all the tickets of the lottery that's logged, and the bandit's generator then moves on. The proof stops at Stet's `random`, which is trusted to make each ticket equally likely.
-- A request is refused if it has no options, a repeated name, the wrong number of features, or a feature that isn't finite or is over the limit. Any other request can fail only with `:overflow`, or with `:too_many_tickets` if the exploration's denominator times the square of the number of options doesn't fit in an Int. That ordinary ones don't get `:overflow` is only tested.
+- A request is refused if it has no options, a repeated name, the wrong number of features, or a feature that isn't finite or is over the limit. Any other request can fail only with `:overflow`, or with `:too_many_tickets` if the exploration's denominator times the square of the number of options doesn't fit in an Int.
 
 **Learning**
 - Whatever calls are made on a bandit, at most one reward is accepted for a decision, counting a miss as one. The model learns once from each, with that decision's situation, chosen option and freshness.
 - A reward outside your `reward_range` is never learned or logged.
-- A finite reward for a decision that's waiting fails with `:out_of_range` just if it's outside that range, and otherwise can fail only with `:overflow`. That an ordinary one is accepted is only tested. `:already_reported` always means that the decision has a reward in the log.
+- If a decision is waiting, a finite reward for it fails with `:out_of_range` if it's outside that range. Inside it, the only failure is `:overflow`.
+- `:already_reported` always means that the decision has a reward in the log. That may be a miss's 0, and not the reward that you sent.
 - A decision in the log never changes, except to gain its reward.
-- A bandit's ids only rise, no two decisions in its log have the same one, and a skipped id never becomes a decision. A skip leaves the log, the fit and the generator alone, and fails only if it's backward. That ids stay safe across a crash is only tested, and depends on the number that you skip to.
+- A bandit's ids only rise, no two decisions in its log have the same one, and a skipped id never becomes a decision. A skip leaves the log, the fit and the generator alone, and fails only if it's backward.
 - A `choose`, a `report`, a `report_misses`, a `fade` or a `skip_to` that's refused changes nothing.
 - `choose`, `report`, `report_misses`, `fade`, `skip_to` and `remove_before` never panic, even on a bandit from a damaged save. That leaves out running out of memory.
 - No feature or reward in the log, and no weight of the fit, is ever NaN or infinite. For the matrix behind the uncertainties, that's only tested.
 
 **Misses**
-- A `report_misses(before)` that succeeds logs a 0 for each waiting decision below `before`, and teaches them to the model oldest first. It returns how many there were, and `rewards_learned()` rises by as many. That `fresh_rewards()` counts them is only tested.
+- A `report_misses(before)` that succeeds logs a 0 for each waiting decision below `before`, and teaches them to the model oldest first. It returns how many there were, and `rewards_learned()` rises by as many.
 - It never replaces a reward that's in the log, and leaves a decision whose id is `before` or above as it was. It leaves the ids, the settings and the generator alone.
-- With no miss to report, it returns 0 and changes nothing. Otherwise it fails with `:out_of_range` just if your range leaves out 0, and can fail in no other way but `:overflow`. That ordinary misses are accepted is only tested.
+- With no miss to report, it returns 0 and changes nothing. Otherwise it fails with `:out_of_range` if your range leaves out 0. If 0 is allowed, the only failure is `:overflow`.
 
 **Fading**
 - A fade leaves the log, the ids, the settings, the generator and `rewards_learned()` alone. A `keep` of 1 succeeds and changes nothing, and a fade by 0 that succeeds leaves exactly a new bandit's fit.
-- A fade fails with `:bad_keep` just if `keep` is NaN or outside 0 to 1, and otherwise can fail only with `:overflow`. That an ordinary one succeeds is only tested.
-- Just the logged decisions have a freshness, and no call but `fade` changes it. That it's the right number is only tested.
+- A fade fails with `:bad_keep` if `keep` is NaN or outside 0 to 1. With any other `keep`, the only failure is `:overflow`.
+- `freshness(id)` gives a number for each logged decision, and none for any other id. No call but `fade` changes that number.
 - Apart from a few totals, fading stores at most one item for each logged decision.
 
 **Scoring**
 - None of the four scoring calls gives a score if your policy could pick an option that the log gave no chance, however stale that decision is. A policy that the log covers never gets `:no_chance`.
-- A score counts every decision, unless you ask to skip those with no reward. With `:refuse`, a missing reward means that there's no score.
-- A score's two means and its error are never NaN or infinite. When scoring fails with `:not_finite` or `:no_evidence` is only tested.
+- A score's `decisions` is the number in the log, less those with no reward if you asked to skip them. That each of them gets its right weight in the means is only tested.
+- With `:refuse`, a missing reward means that there's no score.
+- A score's two means and its error are never NaN or infinite.
 
 The proofs about scoring are for a policy whose answer depends only on what it's asked. One that can fail, keeps state or has effects is only tested.
 
 ## What's only tested
-- The fit and its uncertainty agree with a textbook ridge regression, for tiny and huge numbers and for wide models. The fit is still right at the limit on features and after a long run, and the bandit learns.
+**Scale your features to about -1 to 1,** since the tests miss two ways in which large ones spoil the fit. With a feature in the millions or more, an option that hasn't been tried can get a wrong expected reward. Near the limit on features, so can any option, after many fades. REVIEWS.md has examples.
+
+- The fit and its uncertainty agree with a textbook ridge regression, for tiny and huge rewards and for wide models. The fit is still right after a long run, and the bandit learns. At the limit on features, it's tested only for options that have been tried.
 - After fades of every size, and with late rewards, the fit agrees with a textbook weighted one, and no option is more uncertain than it is to a new bandit. Freshness and `fresh_rewards()` agree with plain products, and a bandit that fades follows a change in tastes.
 - `report_misses` leaves exactly the save that reporting each 0 by hand would, and a bandit that's told only of clicks and calls it learns.
 - The matrix behind the uncertainties stays finite, on inputs of every size.
