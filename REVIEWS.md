@@ -58,3 +58,39 @@ README.md or NOTES.md names each of these gaps. I tried them, and they could hur
 - Options with identical histories tied, with features up to 1e6. Near 1e9, rounding often split them after fades.
 - Saves of a million decisions, of 100,000 options and of sizes 50 and 50 read back exactly, within 2 s. Every save that was cut short was refused, and no damaged one that read caused a panic.
 - The README's examples build, run and release in a program that adds the package. A caller can't change the log, or build an invalid `Decision`, `Lottery` or `Probability`.
+
+## 2027-01-07, at 86533b9
+A second review of the same code, which looked where the first didn't. I found one bug, a new way to get the two wrong answers above. With a regularization of 1e-6 or more and features near 1, I found none.
+
+### Bug
+**A small regularization spoils the fit, even with every feature from 0 to 1.** That breaks rule 6 in NOTES.md, with no warning. A regularization of 0 is a panic, so someone who wants next to none will pass a tiny one, and README.md accepts any down to 1e-24. Its warning is only about large features, and its advice to scale them doesn't help here.
+
+```stet
+settings = Settings { situation_size: 1, option_size: 3, optimism: 0.0, regularization: 1e-15 }
+var player = Bandit(settings, 1)
+options = List.filled_by(3, at => Option { name: "{at}", features: one_hot(at, 3) })
+for i in 0..100_000 {
+  choice = player.choose([F64(i % 7 + 1) / 8.0], [options[i % 2]])
+  player.report(choice.id, if i % 3 == 0 { 1.0 } else { 0.0 })
+}
+```
+- Right: `estimates([0.5], options)` expects 0.333, 0.333 and **0.222**, by the normal equations in 100-digit arithmetic. That holds for each regularization below, so the third option, which hasn't been tried, should get 1/60 from `lottery`.
+- Seen: 0.333, 0.333 and **-0.272**, though every reward was 0 or 1. With 1e-12 it's 0.201, and with 1e-20 it's **7729**, and the third option gets 58/60. With 1e-9, it's right to three places.
+- With a million rounds and `fade(0.99)` after every 1,000, 1e-15 gives **1.799**, and that option gets the 58/60.
+- Options that are tried all the time go wrong too, with the default optimism. Take bug 2's program above, with a regularization of 1e-22 and `x` for `x * 1e12`. `estimates([0.5], options)` should expect **0.200, 0.308 and 0.400**, by a weighted least-squares line through each option's own rewards. It expects **0.177, 0.292 and 0.661**. With 1e-20, the error stayed below 0.00001.
+
+### For the owner to decide
+Each of these is how the package is meant to work, or follows from it. I tried them, and they could hurt a user.
+- **Each restore of one save repeats the same draws,** even after `skip_to`, and nothing gives a restored bandit a new seed. So workers that start from one save don't explore as their logs say, though README.md lets their logs be scored together. In 5,000 restores of 20 decisions each, an option that was always logged at 1/40 was never chosen. In 1,000 restores of 100, always choosing it scored **0.208 ± 0.009**, with 1,000 effective decisions, where the truth is 0.5.
+- **A score can be far off while `effective_decisions` is large,** which is the sign that README.md says to check. I logged 10,000 decisions among 1,000 options, with default settings. A policy took the bandit's favorite in half of the situations, and the next best in the rest, where the log gave it 1/20,000. In 8 of 10 seeds it scored **0.29 or 0.30 ± 0.005**, with over 4,600 effective decisions, where the truth is 0.60. `normalized_mean` was right in those.
+- **Waiting for clicks for longer than the half-life ruins the choices,** and README.md's advice on each doesn't mention the other. I used the ticket's case 6, the README's `on_timer`, and a `fade(0.9)` after every 1,000 decisions, for a half-life of 6,600. With the timer at every 100 decisions, it chose the best option 92% of the time. At 10,000 that was 39% to 47%, and at 50,000 it was **15%**, which is worse than chance. With a `keep` of 0.99 or 1, it was 96% for all three.
+- **`remove_before` takes time in proportion to what it keeps.** Its comment says so, but README.md doesn't, and it tells how to keep the last n decisions. Doing that after each decision took 1.6 ms for the last 100,000, which would be 27 minutes for a million decisions, and 40 ms for the last million.
+- **With n one-hot options, each logged decision takes 8n² bytes.** README.md suggests `one_hot`, and gives the log's memory only for four options. With 100 options, 5,000 decisions took 450 MB, and with 1,000 options, **200 decisions took 1.7 GB**.
+
+### What else I tried
+- 1,200 random runs against a separate model in 700-digit arithmetic. They mixed rewards up to ±1e200, fades as hard as 1e-300, late rewards, misses, and regularizations from 1e-6 to 1e100. All agreed, to within 10⁻⁹ of the largest faded reward, the estimate or 1, whichever is larger.
+- Saves in both formats, written by builds of four earlier commits, from db270a6 to 45df080. Today's code read them, and went on to exactly the save that the older build did. Optimized and development builds agreed too.
+- Twenty bandits and their removed decisions, inside a caller's own saved type, read back exactly in both formats. They had skips, fades, -0.0 and subnormal features.
+- After ten million calls of `fade(0.0)`, an old decision's freshness was still 0, and the bandit still saved and learned.
+- Draws matched their probabilities with 9 × 10¹⁸ tickets, and so did the first choices of 100,000 neighboring seeds.
+- Retired options, features that fall to 0, and 400 overlapping features with tiny values didn't slow the calls over time, with or without fades.
