@@ -27,7 +27,7 @@
 - A decision that's passed for scoring twice counts twice.
 - A save has no checksum.
 - Two options in one request can't have the same name, since a policy couldn't say which it meant.
-- The model's constant counts as a feature of 1 toward the limit on features, so with a regularization below 1e-24, every request is refused as too large.
+- The model's constant doesn't count toward the limit on features. With a regularization below about 1e-308, requests fail with `:overflow` instead, since the uncertainty's square doesn't fit in an F64.
 - A saved bandit is refused if an item of its model's root is over 1e200, which no real one reaches, since learning could then overflow it.
 - A bandit whose next id is the largest Int, which only a skip or a damaged save can bring about, refuses to choose with `:overflow`.
 - `remove_before` never passes an id that's still to come, so one that's skipped afterward is `:unknown_decision`. A negative id always is.

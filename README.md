@@ -54,14 +54,14 @@ demo/main.stet is a longer example, in which the eligible options vary. Build it
 | Setting | Default | Meaning |
 |-|-|-|
 | `situation_size`, `option_size` | | How many features each has. |
-| `regularization` | 1 | How strongly the weights are pulled toward 0. Below 1e-24, every request is refused. |
+| `regularization` | 1 | How strongly the weights are pulled toward 0. It also sets the limit on features, so features of 1 need at least 1e-8. |
 | `optimism` | 1 | The optimistic estimate is `expected + optimism * uncertainty`. Use about the size of your rewards. |
 | `exploration` | `Probability(1, 20)` | This much is shared evenly among the eligible options, and the rest among those that tie for best. With 0, few other policies can be scored. |
 | `reward_range` | none | With `RewardRange { lowest: 0.0, highest: 1.0 }`, any finite reward below 0 or above 1 fails with `:out_of_range`, and its decision still waits. Both ends have to be finite, and in order. Set it if you can, since one wild reward can skew the fit until it has faded away. |
 
 An option ties for best if its optimistic estimate falls short of the highest by at most 10⁻¹² × (|expected| + optimism × uncertainty), by its own figures, so that rounding doesn't pick a favorite.
 
-The model has a constant, a weight for each feature, and one for each pair of a situation's feature and an option's. It doesn't learn from names, so give options different features, by `one_hot` if they have no others. Features work best from about -1 to 1. A request is refused if a feature, or a pair's product, is over 10¹² × √regularization, since rounding would soon spoil the fit.
+The model has a constant, a weight for each feature, and one for each pair of a situation's feature and an option's. It doesn't learn from names, so give options different features, by `one_hot` if they have no others. Features work best from about -1 to 1. **A request fails with `:too_large` if a feature, or a pair's product, is over 10⁴ × √regularization,** since rounding could spoil the fit. So give a size in gigabytes, and not in bytes.
 
 A `Lottery` keeps probabilities as whole `tickets` out of a `total`, and its `probability(position)` is a fraction in lowest terms.
 

@@ -1,3 +1,4 @@
+import json
 import math
 import random
 import ./plain { Sample }
@@ -39,15 +40,16 @@ test "a request that makes no sense is refused, with the reason" {
 
 test "features that would swamp the fit with rounding are refused" {
   bandit = Bandit(small, 1)
-  _ = bandit.lottery([1e12], pair())
-  expect bandit.lottery([-2e12], pair()) fails :too_large
-  expect bandit.lottery([2e6], [option("a", [0.0, 1e6])]) fails :too_large
-  _ = Bandit(Settings { ..small, regularization: 4.0 }, 1).lottery([-2e12], pair())
+  _ = bandit.lottery([1e4], pair())
+  _ = bandit.lottery([100.0], [option("a", [0.0, 100.0])])
+  expect bandit.lottery([-2e4], pair()) fails :too_large
+  expect bandit.lottery([200.0], [option("a", [0.0, 100.0])]) fails :too_large
+  _ = Bandit(Settings { ..small, regularization: 4.0 }, 1).lottery([-2e4], pair())
 }
 
 // Each regularization is given with the limit that the README states for it.
 test "the limit on features goes by the square root of the regularization" {
-  (regularization, limit) = each((1e-12, 1e6), (0.01, 1e11), (1.0, 1e12), (4.0, 2e12), (1e8, 1e16))
+  (regularization, limit) = each((1e-6, 10.0), (0.01, 1e3), (1.0, 1e4), (4.0, 2e4), (1e8, 1e8))
   bandit = Bandit(Settings { situation_size: 2, option_size: 2, regularization }, 1)
 
   // The share of the limit is in the situation, in an option, or in their product.
@@ -64,16 +66,30 @@ test "the limit on features goes by the square root of the regularization" {
   }
 }
 
-test "the model's constant counts as a feature of 1" {
-  expect Bandit(Settings { ..small, regularization: 1e-23 }, 1).lottery([0.0], pair()) succeeds
-  expect Bandit(Settings { ..small, regularization: 1e-25 }, 1)
-    .lottery([0.0], [option("a", [0.0, 0.0])]) fails :too_large
+test "the model's constant doesn't count toward the limit" {
+  regularization = each(1e-10, 1e-25, 1e-300)
+  var bandit = Bandit(Settings { ..small, regularization }, 1)
+  limit = 1e4 * regularization.sqrt()
+  options = [option("a", [0.0, limit])]
+  for reward in [1.0, 0.0, 0.5] {
+    bandit.report(bandit.choose([limit], options).id, reward)
+    bandit.fade(0.5)
+  }
+
+  // The freshness adds up to 7/8, and the rewards by it to 3/8.
+  squares = (1.0 + limit * limit).powi(2)
+  expected = 3.0 * squares / (7.0 * squares + 8.0 * regularization)
+  expect bandit.estimates([limit], options)[0].expected.is_near(expected, 1e-12)
+  expect bandit.lottery([1.001 * limit], options) fails :too_large
+  expect bandit.lottery([0.0], [option("a", [0.0, 1.001 * limit])]) fails :too_large
 }
 
-test "a refusal that no smaller features could avoid says what would" {
-  bandit = Bandit(Settings { situation_size: 0, option_size: 0, regularization: 1e-25 }, 1)
-  advice = chances(bandit.lottery([], [option("a", [])])) catch e { "{e}" }
-  expect advice.contains("raise the regularization")
+test "a request that's too large changes nothing, and is told the limit and what to do" {
+  var bandit = Bandit(small, 1)
+  advice = bandit.choose([1e8], pair()).name catch e { "{e}" }
+  expect advice.contains("1e4 times the square root")
+    and advice.contains("raise the regularization")
+  expect json.encode(bandit) == json.encode(Bandit(small, 1))
 }
 
 // This is what the limit is for, so it finds the largest features that are accepted by trying them.

@@ -15,8 +15,8 @@ import ./scaling
 // Memory runs out long before this limit, where the model would take a petabyte.
 pub type FeatureCount = Int where 0 <= it < 1 << 24
 
-// An item of R that's this share of the size that R started at is far below an estimate's rounding,
-// even for the largest features.
+// An item of R that's this small, both outright and as a share of the size that R started at, is
+// far below an estimate's rounding, for the constant and for the largest features.
 const negligible = 1e-100
 
 pub data Estimate {
@@ -195,7 +195,8 @@ pub fn Model.fade(edit self, keep: F64, regularization: F64) -> Bool {
   // What's left of a feature that's no longer seen would end up as subnormal numbers, which round
   // back to themselves and make every call many times slower.
   drop_below(edit weights, F64.smallest_normal())
-  for edit row in root { drop_below(edit row, negligible / regularization.sqrt()) }
+  smallest = negligible / max(1.0, regularization.sqrt())
+  for edit row in root { drop_below(edit row, smallest) }
 
   if not weights.all(weight => weight.is_finite()) { return false }
   if not root.all(row => row.all(item => item.abs() <= 1e200)) { return false }

@@ -4,9 +4,9 @@
 // the caller, and a policy that's being scored, refer to it.
 pub data Option { name: Text, features: List<F64> }
 
-// An F64 has about 16 digits. Once a term of the model is 10^14 times the square root of the
-// regularization, rounding can swamp the fit for good. This leaves two digits to spare.
-const max_scale = 1e12
+// Rounding in the fit grows with a term's size over the square root of the regularization. The
+// model's constant needs no limit, since the regularization on the other terms tells it from them.
+const max_scale = 1e4
 
 pub type RequestError =
   | no_options
@@ -29,9 +29,8 @@ pub RequestError is Shown {
         "option {name} has {found.with_noun("feature", "features")}, and needs {expected}"
       :not_finite => "a feature is NaN or infinite"
       :too_large =>
-        "a feature, or a situation's times an option's, is over 1e12 times the square root of the "
-          + "regularization, so scale the features down or raise the regularization, which has to "
-          + "be at least 1e-24"
+        "a feature, or a situation's times an option's, is over 1e4 times the square root of the "
+          + "regularization, so scale the features down or raise the regularization"
       :overflow => "an estimate is too large for an F64, or the next id for an Int"
       :too_many_tickets => "the probabilities don't fit in Ints, so use a simpler exploration"
     }
@@ -47,12 +46,14 @@ internal spec fn are_finite(situation: [F64], options: [Option]) -> Bool {
 // Whether no feature, and no product of a situation's and an option's, is over the README's limit.
 internal spec fn are_in_scale(situation: [F64], options: [Option], regularization: F64) -> Bool {
   every option in options {
-    not (largest_of(option.features) > 1e12 * regularization.sqrt() / largest_of(situation))
+    (x, y) = (largest_of(situation), largest_of(option.features))
+    limit = 1e4 * regularization.sqrt()
+    not (x > limit) and not (y > limit) and not (x * y > limit)
   }
 }
 
 spec fn largest_of(features: [F64]) -> F64 {
-  last = features.last() else return 1.0
+  last = features.last() else return 0.0
   before = largest_of(features[..features.size - 1])
   if last.abs() > before { last.abs() } else { before }
 }
@@ -69,13 +70,15 @@ internal fn check_scale(situation: [F64], options: [Option], regularization: F64
     == (are_finite(situation, options) and are_in_scale(situation, options, regularization))
   claim succeeds or fails :not_finite or fails :too_large
 
-  limit = max_scale * regularization.sqrt() / magnitude(situation)
+  limit = max_scale * regularization.sqrt()
+  x = magnitude(situation)
   for option in options {
-    if magnitude(option.features) > limit { fail RequestError.too_large }
+    y = magnitude(option.features)
+    if x > limit or y > limit or x * y > limit { fail RequestError.too_large }
   }
 }
 
-// The size of the largest feature, counting the constant 1 that the model adds.
+// The size of the largest feature, or 0 if there are none.
 fn magnitude(features: [F64]) -> F64 {
   claim if features.all(feature => feature.is_finite()) {
     succeeds and identical(result, largest_of(features))
@@ -83,7 +86,7 @@ fn magnitude(features: [F64]) -> F64 {
     fails :not_finite
   }
 
-  var largest = 1.0
+  var largest = 0.0
   for feature in features {
     if not feature.is_finite() { fail RequestError.not_finite }
     if feature.abs() > largest { largest = feature.abs() }

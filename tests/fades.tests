@@ -120,7 +120,7 @@ test "a fade that would overflow the fit changes nothing" {
 test "however it's faded, no option is more uncertain than to a new bandit" (seed: Int) {
   var world = random.new(seed)
   regularization = 10.0.powi(world.between(-6, 6))
-  scale = 10.0.powi(world.between(-3, 11)) * regularization.sqrt()
+  scale = 10.0.powi(world.between(-3, 4)) * regularization.sqrt()
   settings = Settings { situation_size: 1, option_size: 2, regularization }
   var player = Bandit(settings, 1)
 

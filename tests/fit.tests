@@ -34,7 +34,8 @@ fn expect_textbook_fit(settings: Settings, feature_scale: F64, reward_scale: F64
 }
 
 test "the fit is the textbook's for tiny and huge features, rewards and regularizations" {
-  (feature_scale, regularization) = each((1e-5, 1e-6), (1.0, 1e-9), (1.0, 1e9), (1e4, 1.0))
+  (feature_scale, regularization) =
+    each((1e-5, 1e-6), (0.01, 1e-9), (1.0, 1e-6), (1.0, 1e9), (30.0, 1.0))
   settings = Settings { situation_size: 2, option_size: 2, regularization }
   expect_textbook_fit(settings, feature_scale, reward_scale: each(1e-100, 1.0, 1e100))
 }

@@ -121,7 +121,7 @@ test "a bandit with the most extreme numbers that it accepts still reads back" {
   regularization = each(5e-324, 1.0, F64.max_value())
   var original = Bandit(Settings { situation_size: 1, option_size: 2, regularization }, 1)
   if regularization >= 1.0 {
-    choice = original.choose([-1e12 * regularization.sqrt()], pair())
+    choice = original.choose([-1e4 * regularization.sqrt()], pair())
     original.report(choice.id, F64.max_value())
   }
 
@@ -194,4 +194,32 @@ test "an older save still knows which decisions were removed, and takes any rewa
   expect player.report(4, 1.0) fails :unknown_decision
   expect player.report(3, -1000.0) succeeds
   expect player.choose([], [Option { name: "a", features: [1.0] }]).id == 4
+}
+
+// These are one bandit, saved when the limit on features was higher. It has one decision waiting,
+// in the situation 1e8.
+const large_json =
+  `{"settings":{"situation_size":1,"option_size":0,"regularization":1,"optimism":1,`
+    + `"exploration":"1/20"},"log":[{"id":0,"situation":[100000000],"options":[{"name":"a",`
+    + `"features":[]}],"lottery":{"tickets":[20],"total":20},"chosen":0}],"next_id":1,`
+    + `"removed_rewards":0,"model":{"situation_size":1,"option_size":0,"observations":0,`
+    + `"weights":[0,0],"root":[[1],[0,1]]},"rng":[6782463769496680877,15524473765000832504,`
+    + `8276283643026868639,9560466793901207929]}`
+
+const large_base64 =
+  "iaINDhPJKws8AG4dkoHG0dYp5WQfrXnOAt0mIF4f+OW+F6MCctcfnwn+qh9E23IfeTFmQeWZrYSGvRd+SaNPxFwA"
+    + "xBP4AOIAAAAAAADwP0QxLzIw4AHiAAAAAAAA8D8AAaEGQi8sS9hdK3uNg/Pn4AAA8QEAAAAAhNeXQaEC3zBJ3EFh"
+    + "8QCCbQ8tlkEUFOBghb0XuC4nQY1oAMQAYvEBAAAAAAAA8D/xAgAAAAAAAAAAAAAAAAAA8D/xAgAAAAAAAAAAAAAA"
+    + "AAAAAAAAAQA="
+
+test "a save with a feature that's over the limit still reads, learns and scores" {
+  large_bytes = codec.from_base64(large_base64) else panic("it's base64")
+  var player = each(json.try_decode<Bandit>(large_json), bytes.try_decode<Bandit>(large_bytes))
+    else panic("it didn't read back")
+
+  only = [Option { name: "a", features: [] }]
+  expect player.report(0, 1.0) succeeds
+  expect bandit.score(player.log, (_, _) => "a").mean == 1.0
+  expect player.choose([1e8], only) fails :too_large
+  expect player.choose([1.0], only).id == 1
 }
