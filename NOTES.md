@@ -1,8 +1,7 @@
 # Notes
 
 ## Open questions about the spec
-1. What should `report_misses` do if my `reward_range` leaves out 0? The ticket gives every waiting decision a 0, and rule 7 forbids that one. Rule 7 is kept: the call fails with `:out_of_range`, unless it has no miss to report.
-2. What should it do if one of its zeros would overflow the fit, which takes rewards near 1e308? Rule 5 is kept: the call fails with `:overflow`, and none of its misses is reported, not even the earlier ones.
+None.
 
 ## Rules that must always hold
 1. Only an option that I said was eligible is ever chosen.
@@ -16,9 +15,10 @@
 9. A decision's freshness starts at 1, and each later fade multiplies it by `keep`. Nothing else changes it, and one that's too small for an F64 is 0.
 10. However much I fade, no option is more uncertain than it is to a new bandit, to within rounding.
 11. A fade leaves the logged records, the ids, the settings and the random draws to come alone. It takes no longer for a longer log, and memory doesn't grow with the number of fades.
-12. A `report_misses(before)` that succeeds is the same as reporting 0, oldest first, for each logged decision that's waiting and whose id is below `before`. It takes about as long, plus at most a look through the log.
+12. A `report_misses(before)` that succeeds is the same as reporting 0, oldest first, for each logged decision that's waiting and whose id is below `before`. It takes about as long, plus at most a look through the log. If one of its zeros would be refused, it fails with `:out_of_range` or `:overflow`, and reports none.
 13. A reward that I reported is never replaced by a miss.
 14. `report_misses` leaves a decision whose id is `before` or above as it was.
+15. A request that's accepted gets expected rewards within 0.001 of the exact fit's, for rewards from 0 to 1, situations like those it has learned from, and runs of a million decisions. Features, and pairs' products, of up to 10⁴ × √regularization are never refused as too large.
 
 ## Other rules
 - The model keeps a weight for each pair of a situation's feature and an option's, as well as for each one alone.
