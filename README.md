@@ -61,7 +61,7 @@ demo/main.stet is a longer example, in which the eligible options vary. Build it
 
 An option ties for best if its optimistic estimate falls short of the highest by at most 10⁻¹² × (|expected| + optimism × uncertainty), by its own figures, so that rounding doesn't pick a favorite.
 
-The model has a constant, a weight for each feature, and one for each pair of a situation's feature and an option's. It doesn't learn from names, so give options different features, by `one_hot` if they have no others. Features work best from about -1 to 1. **A request fails with `:too_large` if a feature, or a pair's product, is over 10⁴ × √regularization,** since rounding could spoil the fit. So give a size in gigabytes, and not in bytes.
+The model has a constant, a weight for each feature, and one for each pair of a situation's feature and an option's. It doesn't learn from names, so give options different features, by `one_hot` if they have no others. Features work best from about -1 to 1. **A request fails with `:too_large` if a feature, or a pair's product, is over 10⁴ × √regularization,** since rounding could spoil the fit. So give a size in gigabytes, and not in bytes. Within the limit, every option's expected reward is within 0.001 of the exact fit's, for rewards from 0 to 1, situations like those it has learned from, and runs of a million decisions.
 
 A `Lottery` keeps probabilities as whole `tickets` out of a `total`, and its `probability(position)` is a fraction in lowest terms.
 
@@ -127,6 +127,8 @@ The time in microseconds will do if the clock doesn't go back, and you average u
 
 The log, the fit and the choices to come stay as they were, and decisions that were waiting still take rewards. A reward for a skipped id fails with `:unknown_decision`, or with `:removed` once a later `remove_before` has passed it. Freshness and skips are saved, and a skip's length costs neither time nor memory. Skips leave gaps in the ids, so to keep the last n decisions, take `remove_before`'s id from `log`, and not from `next_id - n`.
 
+A save from an earlier version reads whatever features it logged, and its waiting decisions take rewards. The limit applies to its new requests. If rounding had already spoiled its fit, `fade(0.0)` starts the fit again.
+
 ## Scoring another policy
 `score(log, policy)` takes a function from a situation and its options to an option's name. `score_random(log, policy)` takes one that returns a `Lottery`, such as `Lottery.even(options.size)`, `Lottery.of(tickets)` or a bandit's `lottery`. A policy that was fitted to the same log will score too well, so score it on other decisions.
 
@@ -160,6 +162,8 @@ With d = (situation_size + 1) × (option_size + 1), the model takes about 4d² b
 | 50 | 20 | 100 | 1.2 ms |
 | 4 | 4 | 100,000 | 20 ms |
 
+Where rounding could show in an estimate, the model keeps part of itself with twice the digits. That starts by itself if some features follow from others, as one-hot options do: after about 25,000 rewards with features near 1, or 100 at the limit. A long run then typically takes up to 1.3 times as long. At worst, the model takes twice the memory, and a reward or a fade three times as long.
+
 `report_misses` takes as long as reporting its zeros one at a time, plus a look through the log up to `before`. If it finds any, it also makes a second copy of the model while it runs, which takes about as long as learning one reward. In test/many_misses.stet, a million misses with no features take 0.1 s.
 
 A fade takes time in proportion to d³, which is less than half as long as learning d rewards in the models below, however long the log is. It needs a second copy of the model while it runs. Once a bandit has been faded, each new decision in its log takes 16 more bytes. These times are from test/many_fades.stet, where choosing and fading a million times with no features takes 0.4 s.
@@ -172,7 +176,7 @@ A fade takes time in proportion to d³, which is less than half as long as learn
 
 ## What's proved
 The proofs leave out three things, which are only tested:
-- **That the numbers are right.** That goes for the estimates, freshness, `fresh_rewards()` and the scores. With large features, the estimates can be wrong (see "What's only tested").
+- **That the numbers are right.** That goes for the estimates, freshness, `fresh_rewards()` and the scores.
 - **That an ordinary call succeeds.** The proofs would still hold if ordinary requests, rewards, misses and fades failed with `:overflow`, or ordinary scores with `:not_finite` or `:no_evidence`.
 - **What happens across a restart.** The rules are about one bandit. One that's read back doesn't know of the ids and rewards since its save, so its ids are safe only if you skip far enough.
 
@@ -214,9 +218,8 @@ The proofs leave out three things, which are only tested:
 The proofs about scoring are for a policy whose answer depends only on what it's asked. One that can fail, keeps state or has effects is only tested.
 
 ## What's only tested
-**Scale your features to about -1 to 1,** since the tests miss two ways in which large ones spoil the fit. With a feature in the millions or more, an option that hasn't been tried can get a wrong expected reward. Near the limit on features, so can any option, after many fades. REVIEWS.md has examples.
-
-- The fit and its uncertainty agree with a textbook ridge regression, for tiny and huge rewards and for wide models. The fit is still right after a long run, and the bandit learns. At the limit on features, it's tested only for options that have been tried.
+- The fit and its uncertainty agree with a textbook ridge regression, for tiny and huge rewards and for wide models. The fit is still right after a long run, and the bandit learns.
+- After a million decisions, with features of every size up to the limit, with or without fades, the expected rewards are within 0.001 of an exact fit's, even for options that haven't been tried. That's tested with up to 20 weights.
 - After fades of every size, and with late rewards, the fit agrees with a textbook weighted one, and no option is more uncertain than it is to a new bandit. Freshness and `fresh_rewards()` agree with plain products, and a bandit that fades follows a change in tastes.
 - `report_misses` leaves exactly the save that reporting each 0 by hand would, and a bandit that's told only of clicks and calls it learns.
 - The matrix behind the uncertainties stays finite, on inputs of every size.

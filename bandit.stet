@@ -338,16 +338,17 @@ pub fn Bandit.report(edit self, id: Int, reward: F64) fails ReportError {
 
   // The model is taught this reward for the option that was chosen, in the situation that it met.
   // It counts by the decision's freshness, however late it is.
-  claim before Model.learn(_, situation, features, taught, freshness) {
+  claim before Model.learn(_, situation, features, taught, freshness, regularization) {
     (old self).decision(id) is some(asked)
       and identical(situation, asked.situation)
       and identical(features, asked.options[asked.chosen].features)
       and identical(taught, reward)
       and identical((old self).freshness(id), some(freshness))
+      and regularization == old @settings.regularization
   }
 
   // A reward outside the range is never learned.
-  claim before Model.learn(_, _, _, taught, _) { (old @settings).allows(taught) }
+  claim before Model.learn(_, _, _, taught, _, _) { (old @settings).allows(taught) }
 
   claim never panics
 
@@ -358,7 +359,8 @@ pub fn Bandit.report(edit self, id: Int, reward: F64) fails ReportError {
   if entry.reward is not none { fail :already_reported }
   if not reward.is_finite() { fail :not_finite }
   if @settings.is_out_of_range(reward) { fail :out_of_range }
-  if not @model.learn(entry.situation, entry.option().features, reward, freshness) {
+  features = entry.option().features
+  if not @model.learn(entry.situation, features, reward, freshness, @settings.regularization) {
     fail :overflow
   }
 
@@ -401,16 +403,17 @@ pub fn Bandit.report_misses(edit self, before: Int) -> Int fails ReportError {
 
   // The model is taught each miss once, oldest first, and by its decision's freshness.
   claim if succeeds { Model.learn.calls.size == count }
-  claim before Model.learn(_, situation, features, taught, freshness) {
+  claim before Model.learn(_, situation, features, taught, freshness, regularization) {
     (old @log).filter(entry => is_miss(entry, before)).get(Model.learn.calls.size) is some(missed)
       and identical(situation, missed.situation)
       and identical(features, missed.options[missed.chosen].features)
       and identical(taught, 0.0)
       and identical((old self).freshness(missed.id), some(freshness))
+      and regularization == old @settings.regularization
   }
 
   // A reward outside the range is never learned.
-  claim before Model.learn(_, _, _, taught, _) { (old @settings).allows(taught) }
+  claim before Model.learn(_, _, _, taught, _, _) { (old @settings).allows(taught) }
 
   claim never panics
 
@@ -432,7 +435,11 @@ pub fn Bandit.report_misses(edit self, before: Int) -> Int fails ReportError {
 
     entry = @log[at]
     freshness = @freshness_at(at)
-    if not model.learn(entry.situation, entry.option().features, 0.0, freshness) { fail :overflow }
+    features = entry.option().features
+    if not model.learn(entry.situation, features, 0.0, freshness, @settings.regularization) {
+      fail :overflow
+    }
+
     if edit fading is some(faded) { faded.add_reward(freshness) }
   }
 

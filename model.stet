@@ -7,10 +7,16 @@
 // weights are A⁻¹·Σ freshness·reward·x, and the uncertainty at x is √(xᵀ·A⁻¹·x). The model keeps a
 // triangular R with Rᵀ·R = A⁻¹, and updates it by rotations, as in inverse QR recursive least
 // squares. Updating A⁻¹ itself would cost the same, but rounding can then make a variance negative.
+//
+// If a term nearly follows from earlier ones, as with one-hot options, its row of R stays large
+// while that row's product with x all but cancels. What rounding leaves of the product moves the
+// weights in a way that no reward corrects, and it shows in options that haven't been tried. So
+// once that could matter, the rows from there on are made wide, which doubles their digits.
 import bytes { Bytes }
 import json { Json }
 import math
 import ./scaling
+import ./wide
 
 // Memory runs out long before this limit, where the model would take a petabyte.
 pub type FeatureCount = Int where 0 <= it < 1 << 24
@@ -18,6 +24,13 @@ pub type FeatureCount = Int where 0 <= it < 1 << 24
 // An item of R that's this small, both outright and as a share of the size that R started at, is
 // far below an estimate's rounding, for the constant and for the largest features.
 const negligible = 1e-100
+
+// A row is widened at this risk, as `widen` works it out. A lower one slows ordinary runs, and at
+// 1e7 some worlds of test/exact_fit.stet come near to being 0.001 off.
+const max_risk = 2e6
+
+// A fade by less than this leaves too little of the rewards to need wide rows.
+const hard_keep = 1e-3
 
 pub data Estimate {
   // The reward that the fit predicts.
@@ -36,9 +49,12 @@ pub type Model {
   weights: List<F64>,
   // The rows of R, each up to the diagonal.
   root: List<List<F64>>,
+  // The low parts of the rows that are wide. It lines up with the end of `root`.
+  lows: List<List<F64>> = [],
 }
   claim @weights.size == (@situation_size + 1) * (@option_size + 1) and @root.size == @weights.size
   claim every at, row in @root { row.size == at + 1 }
+  claim lines_up(@lows, @root)
   claim every weight in @weights { weight.is_finite() }
 
   // R starts below 1e162, whatever the regularization, and its columns never get longer than they
@@ -49,7 +65,17 @@ pub type Model {
     every item in row { item.abs() <= 1e200 }
   }
 
-pub Model is Json, Bytes
+  tested claim every row in @lows {
+    every item in row { item.abs() <= 1e200 }
+  }
+
+pub Model is Json { omits_defaults = true }
+pub Model is Bytes
+
+// Whether these are the right sizes to be the low parts of the last rows of R.
+spec fn lines_up(lows: [List<F64>], root: [List<F64>]) -> Bool {
+  lows.size <= root.size and every at, row in lows { row.size == root.size - lows.size + at + 1 }
+}
 
 pub fn Model.new(
   situation_size: FeatureCount,
@@ -113,14 +139,15 @@ pub fn Outlook.estimate(self, option: [F64]) -> Estimate {
   Estimate { expected, uncertainty: math.dot(spread, spread).sqrt() }
 }
 
-// The reward's squared error counts by its freshness. Returns false, and changes nothing, if the
-// new fit would overflow.
+// The reward's squared error counts by its freshness, and `regularization` is the one that the
+// model was made with. Returns false, and changes nothing, if the new fit would overflow.
 pub fn Model.learn(
   edit self,
   situation: [F64],
   option: [F64],
   reward: F64,
   freshness: F64 = 1.0,
+  regularization: F64 = 1.0,
 ) -> Bool {
   require situation.size == @situation_size, option.size == @option_size
   claim @situation_size == old @situation_size and @option_size == old @option_size
@@ -133,10 +160,13 @@ pub fn Model.learn(
   }
 
   scale = freshness.sqrt()
-  var terms = products(with_constant(option), with_constant(situation))
+  var terms = products(with_constant(option), with_constant(situation), (x, y) => x * y)
+  wide_spread = @wide_spread(situation, option, terms)
   for edit term in terms { term *= scale }
 
-  spread = @root.map(row => dot_overlap(row, terms))
+  var spread = @root[..@root.size - @lows.size].map(row => dot_overlap(row, terms))
+  for item in wide_spread { spread.push(scale * item) }
+
   variance = 1.0 + math.dot(spread, spread)
   step = (scale * reward - math.dot(@weights, terms)) / variance
 
@@ -146,14 +176,53 @@ pub fn Model.learn(
 
   @weights = weights
   var carried = List.filled(spread.size, 0.0)
-  _ = shrink(edit @root, spread, edit carried)
+  _ = shrink(edit @root, edit @lows, spread, edit carried)
   @observations += 1
+  @widen(terms, regularization)
   true
+}
+
+// Multiplies each wide row by the terms, with neither the products nor the terms rounded.
+fn Model.wide_spread(self, situation: [F64], option: [F64], terms: [F64]) -> List<F64> {
+  require situation.size == @situation_size, option.size == @option_size, terms.size == @root.size
+  claim result.size == @lows.size
+
+  if @lows.is_empty() { return [] }
+  term_lows = products(with_constant(option), with_constant(situation), wide.low_of_product)
+  List.filled_by(@lows.size, at => {
+    size = @lows[at].size
+    wide.dot(@root[size - 1], @lows[at], terms[..size], term_lows[..size])
+  })
+}
+
+// Widens the rows from the first whose rounding could show in an estimate. A row's last product
+// with the terms says how much has to cancel. After n rewards the row has been rounded about √n
+// times as much as by one, and each reward has moved the weights by that error, along the row.
+fn Model.widen(edit self, terms: [F64], regularization: F64) {
+  require terms.size == @root.size
+  claim identical(self, Model { ..old self, lows: @lows })
+
+  // R's first item is 1 / √(regularization + total freshness), so n leaves out what has faded.
+  n = min(F64(@observations), @root[0][0].powi(-2))
+  buildup = n * n.sqrt()
+  narrow = @root.size - @lows.size
+  for at in 0..narrow {
+    row = @root[at]
+    risk = buildup * (row[at] * terms[at]).abs()
+
+    // A row's length is at most 1 / √regularization, so most rows needn't be measured.
+    if risk > max_risk and risk * (regularization * math.dot(row, row)).sqrt() > max_risk {
+      @lows = @root[at..narrow].map(later => List.filled(later.size, 0.0)) + @lows
+      return
+    }
+  }
 }
 
 // Whether the two give the same estimates, because they have the same weights and the same R.
 pub spec fn Model.has_fit_of(self, other: Model) -> Bool {
-  identical(@weights, other.weights) and identical(@root, other.root)
+  identical(@weights, other.weights)
+    and identical(@root, other.root)
+    and identical(@lows, other.lows)
 }
 
 // Multiplies the freshness of every reward by `keep`. Returns false, and changes nothing, if the
@@ -180,14 +249,21 @@ pub fn Model.fade(edit self, keep: F64, regularization: F64) -> Bool {
   // that an uncertainty which is already at its limit doesn't creep up when `keep` is near 1.
   lost = (1.0 - keep).sqrt()
   growth = 1.0.hypot(lost / keep.sqrt())
-  var root = @root.map(row => row.map(item => growth * item))
+  var root = @root, lows: List<List<F64>> = if keep < hard_keep { [] } else { @lows }
+  narrow = root.size - lows.size
+  for edit row in root[..narrow] {
+    for edit item in row { item *= growth }
+  }
+
+  // A wide row would keep the rounding of `shrink`'s cosine, so it's divided by just that number.
+  for at, edit low in lows { wide.divide(edit root[narrow + at], edit low, 1.0 / growth) }
 
   // The regularization that it lost is then put back. The weights are scaled for that, since they
   // can grow a lot on the way.
   var weights = copy @weights
   exponent = scaling.rescale(edit weights)
   for term in 0..weights.size {
-    regularize(edit weights, edit root, term, lost * regularization.sqrt())
+    regularize(edit weights, edit root, edit lows, term, lost * regularization.sqrt())
   }
 
   for edit weight in weights { weight = weight.ldexp(exponent) }
@@ -197,12 +273,14 @@ pub fn Model.fade(edit self, keep: F64, regularization: F64) -> Bool {
   drop_below(edit weights, F64.smallest_normal())
   smallest = negligible / max(1.0, regularization.sqrt())
   for edit row in root { drop_below(edit row, smallest) }
+  for edit row in lows { drop_below(edit row, smallest) }
 
   if not weights.all(weight => weight.is_finite()) { return false }
   if not root.all(row => row.all(item => item.abs() <= 1e200)) { return false }
 
   @weights = weights
   @root = root
+  @lows = lows
   true
 }
 
@@ -215,37 +293,75 @@ fn drop_below(edit numbers: [F64], smallest: F64) {
 // Adds pull² to one term's regularization, by learning a reward of 0 for terms that are all 0
 // except that one, which is `pull`. Learning it in the usual way would find the term's own weight
 // and column of R by subtraction, which leaves nothing but rounding when `keep` is tiny.
-fn regularize(edit weights: [F64], edit root: [List<F64>], term: Int, pull: F64) {
+fn regularize(
+  edit weights: [F64],
+  edit root: [List<F64>],
+  edit lows: [List<F64>],
+  term: Int,
+  pull: F64,
+) {
   require 0 <= term < weights.size, weights.size == root.size
   proved require every at, row in root { row.size == at + 1 }
+  proved require lines_up(lows, root)
   claim every at, row in root { row.size == at + 1 }
+  claim lines_up(lows, root)
 
   // The rotations turn (spread, 1) into (0, length), so they turn the column (spread / pull, 0)
-  // into the same rows as (0, -1 / pull), which needs no subtraction.
-  var spread = List<F64>(), carried = List.filled(root.size, 0.0)
-  for edit row in root[term..] { spread.push(pull * replace(edit row[term], 0.0)) }
-  carried[term] = -1.0 / pull
-  length = shrink(edit root[term..], spread, edit carried)
+  // into the same rows as (0, -1 / pull), which needs no subtraction. That only holds to an F64's
+  // digits, so a model with wide rows does subtract, and a hard fade drops their low parts first.
+  spread = root[term..].map(row => pull * row[term])
+  var carried = List.filled(root.size, 0.0)
+  if lows.is_empty() {
+    for edit row in root[term..] { row[term] = 0.0 }
+    carried[term] = -1.0 / pull
+  }
+
+  length = shrink(edit root[term..], edit lows, spread, edit carried)
 
   // The rest of the carried row is now Rᵀ·spread / length, which is the way that the weights move.
   weight = weights[term]
   add_scaled(edit weights, -weight * (pull / length), carried)
-  weights[term] = weight / length / length
+  if lows.is_empty() { weights[term] = weight / length / length }
 }
 
 // Updates rows of R for new terms x, given their items of spread = R·x. Each row is rotated against
 // the carried row, by the angle that clears its item of the spread. Rotations keep lengths, so R
-// can't overflow. Returns √(1 + spread·spread).
-fn shrink(edit rows: [List<F64>], spread: [F64], edit carried: [F64]) -> F64 {
+// can't overflow. The angles needn't be wide, since an error in one only mixes whole rows. Returns
+// √(1 + spread·spread).
+fn shrink(
+  edit rows: [List<F64>],
+  edit lows: [List<F64>],
+  spread: [F64],
+  edit carried: [F64],
+) -> F64 {
   require spread.size == rows.size
   proved require every row in rows { row.size <= carried.size }
+  proved require every at, row in rows {
+    if lows.get(at + lows.size - rows.size) is some(low) { low.size == row.size }
+  }
+
   claim every at, row in rows { row.size == (old rows)[at].size }
+  claim every at, row in lows { row.size == (old lows)[at].size }
 
   var length = 1.0
+  var carried_lows = List.filled(if lows.is_empty() { 0 } else { carried.size }, 0.0)
   for at, cleared in spread {
     new_length = length.hypot(cleared)
     size = rows[at].size
-    rotate(edit rows[at], edit carried[..size], length / new_length, cleared / new_length)
+    (cosine, sine) = (length / new_length, cleared / new_length)
+    if edit lows.get(at + lows.size - rows.size) is some(low) {
+      wide.rotate(
+        edit rows[at],
+        edit low,
+        edit carried[..size],
+        edit carried_lows[..size],
+        cosine,
+        sine,
+      )
+    } else {
+      rotate(edit rows[at], edit carried[..size], cosine, sine)
+    }
+
     length = new_length
   }
 
@@ -272,12 +388,12 @@ inline fn dot_overlap(xs: [F64], ys: [F64]) -> F64 {
   math.dot(xs[..size], ys[..size])
 }
 
-fn products(xs: [F64], ys: [F64]) -> List<F64> {
+fn products(xs: [F64], ys: [F64], times: fn(F64, F64) -> F64) -> List<F64> {
   claim result.size == xs.size * ys.size
 
   var all = List<F64>()
   for x in xs {
-    for y in ys { all.push(x * y) }
+    for y in ys { all.push(times(x, y)) }
   }
 
   all

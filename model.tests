@@ -4,10 +4,17 @@ import ./plain { Sample }
 test "one reward moves the fit as far as it does by hand" {
   var model = Model(0, 0, 4.0)
   expect model.outlook([]).estimate([]) == Estimate { expected: 0.0, uncertainty: 0.5 }
-  expect model.learn([], [], 10.0)
+  expect model.learn([], [], 10.0, regularization: 4.0)
   estimate = model.outlook([]).estimate([])
   expect estimate.expected.is_near(10.0 / 5.0, 1e-15)
   expect estimate.uncertainty.is_near((1.0 / 5.0).sqrt(), 1e-15)
+}
+
+// Makes some of the last rows wide, from none to all, which otherwise takes a long run.
+fn Model.widen_some(edit self, edit rng: random.Rng) {
+  narrow = @root.size - @lows.size
+  first = if rng.chance(0.5) { narrow } else { rng.below(narrow + 1) }
+  @lows = @root[first..narrow].map(row => List.filled(row.size, 0.0)) + @lows
 }
 
 // A third of them are 0, since the model has a shortcut for those.
@@ -19,6 +26,7 @@ test "it agrees with the textbook fit after every reward" {
   situation_size = each(0, 1, 4)
   option_size = each(0, 1, 3)
   regularization = each(0.01, 1.0, 30.0)
+  has_wide_rows = each(false, true)
   var rng = random.new(7), samples = List<Sample>()
   var model = Model(situation_size, option_size, regularization)
   for _ in 0..30 {
@@ -30,7 +38,8 @@ test "it agrees with the textbook fit after every reward" {
     expect (estimate.uncertainty - uncertainty).abs() < 1e-8
 
     reward = 5.0 * rng.normal()
-    expect model.learn(situation, option, reward)
+    if has_wide_rows { model.widen_some(edit rng) }
+    expect model.learn(situation, option, reward, regularization: regularization)
     samples.push(Sample { situation, option, reward })
   }
 }
@@ -40,8 +49,8 @@ test "it stays accurate with a feature in the billions, beside redundant ones" {
   var rng = random.new(3), model = Model(1, 2, 1e-6)
   for _ in 0..5000 {
     bytes = 4e9 * rng.float()
-    expect model.learn([bytes], [1.0, 0.0], 1.0 + bytes / 1e9)
-    expect model.learn([bytes], [0.0, 1.0], 5.0 - bytes / 1e9)
+    expect model.learn([bytes], [1.0, 0.0], 1.0 + bytes / 1e9, regularization: 1e-6)
+    expect model.learn([bytes], [0.0, 1.0], 5.0 - bytes / 1e9, regularization: 1e-6)
   }
 
   outlook = model.outlook([3e9])
@@ -71,13 +80,17 @@ fn wild(edit rng: random.Rng) -> F64 {
   if rng.chance(0.5) { size } else { -size }
 }
 
-test "no finite input puts a NaN or an infinity in the model, or makes R grow" (seed: Int) {
+test "no finite input puts a NaN or an infinity in the model, or makes R grow" (
+  seed: Int,
+  has_wide_rows: Bool,
+) {
   var rng = random.new(seed)
   regularization = max(wild(edit rng).abs(), 5e-324)
   var model = Model(1, 1, regularization)
   for _ in 0..30 {
+    if has_wide_rows { model.widen_some(edit rng) }
     before = model
-    if not model.learn([wild(edit rng)], [wild(edit rng)], wild(edit rng)) {
+    if not model.learn([wild(edit rng)], [wild(edit rng)], wild(edit rng), 1.0, regularization) {
       expect model == before
     }
 
@@ -89,7 +102,10 @@ test "no finite input puts a NaN or an infinity in the model, or makes R grow" (
 // From as near to 1 as an F64 gets, to far below the rounding of anything else in the fit.
 const keeps: List<F64> = [1.0 - 1e-16, 0.999, 0.9, 0.5, 1e-3, 1e-17, 1e-40, 1e-200]
 
-test "it agrees with the textbook fit after every fade and every stale reward" (seed: u8) {
+test "it agrees with the textbook fit after every fade and every stale reward" (
+  seed: u8,
+  has_wide_rows: Bool,
+) {
   var rng = random.new(seed), samples = List<Sample>()
   situation_size = rng.below(4)
   option_size = rng.below(4)
@@ -99,12 +115,13 @@ test "it agrees with the textbook fit after every fade and every stale reward" (
     situation = features(edit rng, situation_size)
     option = features(edit rng, option_size)
     keep = keeps[rng.below(keeps.size)]
+    if has_wide_rows { model.widen_some(edit rng) }
     if rng.chance(0.3) {
       expect model.fade(keep, regularization)
       for edit sample in samples { sample.freshness *= keep }
     } else {
       sample = Sample { situation, option, reward: 5.0 * rng.normal(), freshness: keep }
-      expect model.learn(situation, option, sample.reward, keep)
+      expect model.learn(situation, option, sample.reward, keep, regularization)
       samples.push(sample)
     }
 
@@ -132,14 +149,24 @@ test "a hard fade leaves a huge reward its exact share, and not its rounding" {
   expect estimate.uncertainty.is_near(uncertainty, 1e-6 * uncertainty)
 }
 
-test "fading keeps the model finite, and R no larger than it started" (seed: Int) {
+test "fading keeps the model finite, and R no larger than it started" (
+  seed: Int,
+  has_wide_rows: Bool,
+) {
   var rng = random.new(seed)
   regularization = 10.0.powi(rng.between(-24, 300))
   limit = 1e12 * regularization.sqrt()
   var model = Model(1, 1, regularization)
   for _ in 0..30 {
     x = wild(edit rng).clamp(-limit, limit)
-    _ = model.learn([x], [rng.float()], wild(edit rng), keeps[rng.below(keeps.size)])
+    if has_wide_rows { model.widen_some(edit rng) }
+    _ = model.learn(
+      [x],
+      [rng.float()],
+      wild(edit rng),
+      keeps[rng.below(keeps.size)],
+      regularization,
+    )
     _ = model.fade((keeps + [5e-324])[rng.below(keeps.size + 1)], regularization)
     expect model.weights.all(weight => weight.is_finite())
     expect model.root.all(row => row.all(item => item.abs() * regularization.sqrt() < 1.0 + 1e-12))
@@ -150,6 +177,7 @@ test "fading doesn't move an uncertainty that's at its limit" {
   regularization = each(1.0, 3.0, 0.07)
   keep = each(1.0 - 1e-16, 1.0 - 1e-12, 1.0 - 1e-6, 0.9)
   var model = Model(0, 0, regularization)
+  if each(false, true) { model.lows = [[0.0]] }
   for _ in 0..2000 { expect model.fade(keep, regularization) }
   expect (model.root[0][0] * regularization.sqrt()).is_near(1.0, 1e-14)
 }
@@ -158,13 +186,25 @@ test "fading doesn't move an uncertainty that's at its limit" {
 // than a half can round back to itself for good.
 test "a feature that's no longer seen fades without leaving subnormal numbers" {
   var model = Model(0, 2, 1.0)
+  if each(false, true) { model.lows = [[0.0, 0.0], [0.0, 0.0, 0.0]] }
   expect model.learn([], [0.0, 1.0], 1.0)
   for _ in 0..3000 {
     expect model.learn([], [1.0, 0.0], 1.0)
     expect model.fade(0.75, 1.0)
-    numbers = model.weights + model.root.join([])
+    numbers = model.weights + model.root.join([]) + model.lows.join([])
     expect numbers.all(number => number == 0.0 or number.abs() >= F64.smallest_normal())
   }
 
   expect model.weights[2] == 0.0 and model.root[2][..2] == [0.0, 0.0]
+}
+
+test "rows are widened from the first that's redundant, and only once rounding could show" {
+  (x, rounds, wide_rows) = each((1.0, 2000, 0), (1e4, 10, 0), (1e4, 200, 1))
+  var model = Model(1, 2, 1.0)
+  for round in 0..rounds {
+    option = if round % 2 == 0 { [1.0, 0.0] } else { [0.0, 1.0] }
+    expect model.learn([x * F64(round % 5) / 4.0], option, 1.0)
+  }
+
+  expect model.lows.size == wide_rows
 }

@@ -223,3 +223,39 @@ test "a save with a feature that's over the limit still reads, learns and scores
   expect player.choose([1e8], only) fails :too_large
   expect player.choose([1.0], only).id == 1
 }
+
+// Features this large soon make the model keep extra digits.
+fn play_large(edit player: Bandit, rounds: Size) {
+  var world = random.new(player.next_id)
+  for round in 0..rounds {
+    player.report(player.choose([1e4 * world.float()], pair()).id, world.float())
+    if round % 10 == 0 { player.fade(0.999) }
+  }
+
+  _ = player.remove_before(player.next_id)
+}
+
+test "a save keeps the model's extra digits" {
+  var original = played(0)
+  play_large(edit original, 200)
+  expect json.encode(original).contains(`"lows":[[`)
+  var restored = each(
+    json.try_decode<Bandit>(json.encode(original)),
+    bytes.try_decode<Bandit>(bytes.encode(original)),
+  ) else panic("it didn't read back")
+
+  play_large(edit original, 20)
+  play_large(edit restored, 20)
+  expect json.encode(restored) == json.encode(original)
+}
+
+test "a save whose extra digits are damaged is refused" {
+  var player = played(0)
+  play_large(edit player, 200)
+  saved = json.encode(player)
+  start = (saved.find_bytes(`"lows":[[`) else panic("it has lows")) + `"lows":[[`.size
+  expect json.try_decode<Bandit>(with_number(saved, start, "0")) is not none
+  for damage in non_numbers + ["1.7e308", "0,0", "0],[0"] {
+    expect json.try_decode<Bandit>(with_number(saved, start, damage)) is none
+  }
+}
