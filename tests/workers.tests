@@ -41,3 +41,17 @@ test "a thousand workers' logs give an option that's rarely chosen its true scor
 
   expect 0.4 <= bandit.score(log, (_, _) => "b").mean <= 0.6
 }
+
+test "whatever the save, workers choose as often as their logs say" (seed: Int, decisions: u8) {
+  var original = Bandit(Settings { ..settings, exploration: bandit.Probability(1, 1) }, seed)
+  for _ in 0..decisions % 8 { _ = original.choose([], [a, b]) }
+  saved = json.encode(original)
+  var wins = [0; 3]
+  for worker in 1..=64 {
+    var player = start(saved, worker)
+    for edit count in wins { count += player.choose([], [a, b]).position }
+  }
+
+  // Each choice is logged at 1/2, and 16 is four standard deviations.
+  expect wins.all(count => (count - 32).abs() <= 16)
+}
