@@ -19,6 +19,7 @@ None.
 13. A reward that I reported is never replaced by a miss.
 14. `report_misses` leaves a decision whose id is `before` or above as it was.
 15. A request that's accepted gets expected rewards within 0.001 of the exact fit's, for rewards from 0 to 1, situations like those it has learned from, and runs of a million decisions. Features, and pairs' products, of up to 10⁴ × √regularization are never refused as too large.
+16. A reseed changes only the draws to come, which are then those of a new bandit with that seed.
 
 ## Other rules
 - The model keeps a weight for each pair of a situation's feature and an option's, as well as for each one alone.

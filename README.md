@@ -47,6 +47,7 @@ demo/main.stet is a longer example, in which the eligible options vary. Build it
 | `log`, `decision(id)` | The logged decisions. Each has its `situation`, `options`, `lottery`, `chosen` position and `reward`. |
 | `remove_before(id)` | Hands over older decisions, which then take no more rewards. The log grows until you call it. |
 | `skip_to(id)`, `next_id` | Sets, or reads, the next decision's id. A skip to below `next_id` fails with `:backward`. |
+| `reseed(seed)` | Makes the draws to come those of a new bandit with that seed, and changes nothing else. |
 | `fade(keep)` | Makes every decision so far count for less. See below. |
 | `freshness(id)` | How much a logged decision counts, from 1 down to 0. It's none for any other id. |
 | `rewards_learned()`, `fresh_rewards()` | How many rewards it has learned from, and their total freshness. |
@@ -111,7 +112,7 @@ A `keep` of 1 changes nothing, and 0 gives exactly a new bandit's estimates. A f
 A fade costs as much as many decisions (see Speed), and adds about 10⁻¹⁶ of rounding that only fades with the rewards. So a few dozen fades in each half-life are better than one for each decision.
 
 ## Saving and restarting
-A `Bandit` and a `Decision` can be saved with `json.encode` or `bytes.encode`. A bandit that's read back knows only what had happened when it was saved. It would give out later ids again, and learn a lost decision's late reward for a new one. So before it chooses, skip to a number above any id that you could have handed out:
+A `Bandit` and a `Decision` can be saved with `json.encode` or `bytes.encode`. A bandit that's read back knows only what had happened when it was saved. It would give out later ids again, and learn a lost decision's late reward for a new one. It would also repeat the draws that followed the save. So before it chooses, skip to a number above any id that you could have handed out, and give it a new seed:
 
 ```stet
 import json
@@ -120,12 +121,15 @@ import my/bandit { Bandit }
 fn restart(saved: Str) -> Bandit {
   var layouts = json.decode<Bandit>(saved)
   layouts.skip_to(Clock.now().micros())
+  layouts.reseed(Random.bytes(8).load_le64(0))
   layouts
 }
 ```
-The time in microseconds will do if the clock doesn't go back, and you average under a million decisions a second. Ids don't say which bandit they came from, so skip a new bandit too, if an earlier one may have crashed before its first save.
+**Each worker needs its own seed,** and so does each restart. Bandits with the same seed, or from the same save, make the same draws. Together they don't explore as their logs say, so a score of those logs can be far off, with a small error.
 
-The log, the fit and the choices to come stay as they were, and decisions that were waiting still take rewards. A reward for a skipped id fails with `:unknown_decision`, or with `:removed` once a later `remove_before` has passed it. Freshness and skips are saved, and a skip's length costs neither time nor memory. Skips leave gaps in the ids, so to keep the last n decisions, take `remove_before`'s id from `log`, and not from `next_id - n`.
+For the skip, the time in microseconds will do if the clock doesn't go back, and you average under a million decisions a second. Ids don't say which bandit they came from, so skip a new bandit too, if an earlier one may have crashed before its first save.
+
+The log and the fit stay as they were, and so do the choices to come if you don't reseed. Decisions that were waiting still take rewards. A reward for a skipped id fails with `:unknown_decision`, or with `:removed` once a later `remove_before` has passed it. Freshness, skips and reseeds are saved, and a skip's length costs neither time nor memory. Skips leave gaps in the ids, so to keep the last n decisions, take `remove_before`'s id from `log`, and not from `next_id - n`.
 
 A save from an earlier version reads whatever features it logged, and its waiting decisions take rewards. The limit applies to its new requests. If rounding had already spoiled its fit, `fade(0.0)` starts the fit again.
 
@@ -150,7 +154,7 @@ Scoring fails with `:no_chance` if the policy could pick an option that had prob
 
 The refusals above apply to every logged decision, even one of freshness 0, until you remove it. It's also `:no_evidence` if no scored decision with a freshness above 0 agrees with the policy.
 
-**Pass each decision only once.** One that's passed twice counts twice, so a log that's passed twice gets an error about 30% too small. Scoring doesn't compare ids, since the logs of several bandits can be scored together.
+**Pass each decision only once.** One that's passed twice counts twice, so a log that's passed twice gets an error about 30% too small. Scoring doesn't compare ids, since the logs of several bandits can be scored together, if each had its own seed.
 
 ## Speed
 With d = (situation_size + 1) × (option_size + 1), the model takes about 4d² bytes, and a decision takes time in proportion to d², plus at most d × option_size for each option. These times are from test/large.stet, on one core. The first run's million decisions take about 650 MB, and 0.2 s to score.
@@ -181,7 +185,7 @@ The proofs leave out three things, which are only tested:
 - **What happens across a restart.** The rules are about one bandit. One that's read back doesn't know of the ids and rewards since its save, so its ids are safe only if you skip far enough.
 
 **Choosing**
-- A bandit starts with the settings and the seed that you gave it.
+- A bandit starts with the settings and the seed that you gave it. A reseed never fails, gives it the generator of a new bandit with that seed, and changes nothing else.
 - A choice is one of the options that you passed, and had a probability above 0.
 - A decision's probabilities are exact fractions that sum to one. The exploration is shared evenly, and the rest goes evenly to the options that tie for best, by the rule above in F64 arithmetic. If the exploration is above 0, every option has a chance.
 - The choice comes from a single draw among all the tickets of the lottery that's logged, and the bandit's generator then moves on. The proof stops at Stet's `random`, which is trusted to make each ticket equally likely.
@@ -195,7 +199,7 @@ The proofs leave out three things, which are only tested:
 - A decision in the log never changes, except to gain its reward.
 - A bandit's ids only rise, no two decisions in its log have the same one, and a skipped id never becomes a decision. A skip leaves the log, the fit and the generator alone, and fails only if it's backward.
 - A `choose`, a `report`, a `report_misses`, a `fade` or a `skip_to` that's refused changes nothing.
-- `choose`, `report`, `report_misses`, `fade`, `skip_to` and `remove_before` never panic, even on a bandit from a damaged save. That leaves out running out of memory.
+- `choose`, `report`, `report_misses`, `fade`, `skip_to`, `reseed` and `remove_before` never panic, even on a bandit from a damaged save. That leaves out running out of memory.
 - No feature or reward in the log, and no weight of the fit, is ever NaN or infinite. For the matrix behind the uncertainties, that's only tested.
 
 **Misses**
@@ -227,7 +231,7 @@ The proofs about scoring are for a policy whose answer depends only on what it's
 - Options are drawn as often as their probabilities say, and a `Probability` is in lowest terms.
 - The scores' arithmetic agrees with the textbook's, for weights of every size and each way of treating a missing reward. `mean` is unbiased, and `:refuse` is the default. A score is the same in any unit of reward from 1e-250 to 1e250.
 - Recent scores agree with their formulas, even if one decision has nearly all the freshness, and with the plain scores if there were no fades.
-- A saved bandit goes on as the original would, with its skips and fades, and saves from earlier versions still read.
+- A saved bandit goes on as the original would, with its skips and fades, and saves from earlier versions still read. Workers that start from one save, each with its own seed, choose as often as their logs say.
 - A new model takes the memory that's given under Speed, and removed decisions take only their own. Memory doesn't grow with the number of fades.
 
 ## What's checked at run time

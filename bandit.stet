@@ -577,6 +577,15 @@ pub fn Bandit.skip_to(edit self, id: Int) fails SkipError {
   @next_id = id
 }
 
+// Makes the draws to come those of a new bandit with this seed. Give each bandit that's restored
+// from a save its own, or they'll all make the same draws, and their logs will mislead a score.
+pub fn Bandit.reseed(edit self, seed: i128) {
+  claim identical(self, Bandit { ..old self, rng: Bandit(@settings, seed).rng })
+  claim never panics
+
+  @rng = random.new(seed)
+}
+
 // Removes and returns the decisions whose ids are below `id`, to store elsewhere or to drop. What
 // was learned from them is kept, but those that are still waiting can no longer get a reward. It
 // moves the rest of the log, so remove many at a time.

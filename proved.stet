@@ -8,6 +8,7 @@ pub type Call =
   | remove_before(Int)
   | skip_to(Int)
   | fade(F64)
+  | reseed(i128)
 
 // However many calls are made, and in whatever order, at most one reward is accepted for an id,
 // counting a miss as one.
@@ -23,6 +24,7 @@ pub fn count_accepted(edit learner: Bandit, id: Int, calls: [Call]) -> Int {
       :remove_before(other) => _ = learner.remove_before(other)
       :skip_to(other) => learner.skip_to(other) catch _ { continue }
       :fade(keep) => learner.fade(keep) catch _ { continue }
+      :reseed(seed) => learner.reseed(seed)
       :report(other, reward) => {
         learner.report(other, reward) catch _ { continue }
         if other == id { accepted += 1 }

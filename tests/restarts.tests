@@ -12,6 +12,7 @@ const b = Option { name: "b", features: one_hot(1, 2) }
 fn restart(saved: Str, now: Int) -> Bandit {
   var player = json.decode<Bandit>(saved)
   player.skip_to(now)
+  player.reseed(now)
   player
 }
 

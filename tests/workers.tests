@@ -1,8 +1,10 @@
 // Checks that workers which start from one save can have their logs scored together.
-import bandit { Bandit, Decision, Option, Settings, one_hot }
+import bandit { Bandit, Decision, Option, Probability, Settings, one_hot }
+import bytes
 import json
 
 const settings = Settings { situation_size: 0, option_size: 2 }
+const exploring = Settings { ..settings, exploration: Probability(1, 1) }
 const a = Option { name: "a", features: one_hot(0, 2) }
 const b = Option { name: "b", features: one_hot(1, 2) }
 
@@ -10,6 +12,7 @@ const b = Option { name: "b", features: one_hot(1, 2) }
 fn start(saved: Str, worker: Int) -> Bandit {
   var player = json.decode<Bandit>(saved)
   player.skip_to(1000 * worker)
+  player.reseed(worker)
   player
 }
 
@@ -43,7 +46,7 @@ test "a thousand workers' logs give an option that's rarely chosen its true scor
 }
 
 test "whatever the save, workers choose as often as their logs say" (seed: Int, decisions: u8) {
-  var original = Bandit(Settings { ..settings, exploration: bandit.Probability(1, 1) }, seed)
+  var original = Bandit(exploring, seed)
   for _ in 0..decisions % 8 { _ = original.choose([], [a, b]) }
   saved = json.encode(original)
   var wins = [0; 3]
@@ -54,4 +57,34 @@ test "whatever the save, workers choose as often as their logs say" (seed: Int, 
 
   // Each choice is logged at 1/2, and 16 is four standard deviations.
   expect wins.all(count => (count - 32).abs() <= 16)
+}
+
+fn choices(edit player: Bandit, count: Size) -> Text {
+  List.filled_by(count, _ => player.choose([], [a, b]).name).join("")
+}
+
+test "a reseed changes the choices to come, and a save keeps them" {
+  var original = Bandit(exploring, 1)
+  expect choices(edit original, 3) == "bbb"
+  before = original
+  original.reseed(2)
+  expect original.log == before.log
+  expect original.estimates([], [a, b]) == before.estimates([], [a, b])
+
+  var player = each(
+    some(original),
+    json.try_decode<Bandit>(json.encode(original)),
+    bytes.try_decode<Bandit>(bytes.encode(original)),
+  ) else panic("it didn't read back")
+
+  expect choices(edit player, 5) == "ababb"
+  expect player.log[3..].map(entry => entry.id) == [3, 4, 5, 6, 7]
+}
+
+test "after a reseed, the draws are a new bandit's, for any seed" (first: i128, second: i128) {
+  var player = Bandit(exploring, first), new = Bandit(exploring, second)
+  player.report(player.choose([], [a, b]).id, 1.0)
+  player.fade(0.5)
+  player.reseed(second)
+  expect choices(edit player, 20) == choices(edit new, 20)
 }
