@@ -1,11 +1,15 @@
 // Scores policies that pick what the log rarely tried, and fails if the README says to trust a
 // score that's far from the truth.
 import bandit { Bandit, Option, Probability, Score, Settings, one_hot }
+import random
 
 data Misled { mean: F64, truth: F64 }
+data TrustedTooFew { count: Int }
 
-const a = Option { name: "a", features: one_hot(0, 2) }
-const b = Option { name: "b", features: one_hot(1, 2) }
+const options: List<Option> = [
+  Option { name: "a", features: one_hot(0, 2) },
+  Option { name: "b", features: one_hot(1, 2) },
+]
 
 // This is the README's advice.
 fn is_trusted(score: Score) -> Bool { score.effective_decisions >= 100.0 }
@@ -21,16 +25,16 @@ fn check(odds: Int, share: F64, seed: Int) -> Bool {
   var player =
     Bandit(Settings { situation_size: 1, option_size: 2, optimism: 0.0, exploration }, seed)
   for _ in 0..100 {
-    for option in [a, b] {
+    for option in options {
       for x in [0.0, 1.0] {
-        player.report(player.choose([x], [option]).id, reward(option.name))
+        player.report(player.choose([x], [copy option]).id, reward(option.name))
       }
     }
   }
 
   _ = player.remove_before(player.next_id)
   for round in 0..10_000 {
-    choice = player.choose([F64(round) / 1e4], [a, b])
+    choice = player.choose([F64(round) / 1e4], options)
     player.report(choice.id, reward(choice.name))
   }
 
@@ -48,4 +52,13 @@ fn check(odds: Int, share: F64, seed: Int) -> Bool {
 
 fn main() {
   for seed in 1..=10 { _ = check(20_000, 0.5, seed) }
+
+  var rng = random.new(1), trusted = 0
+  for seed in 0..300 {
+    if check(2 << rng.below(20), 0.9 * rng.float(), seed) { trusted += 1 }
+  }
+
+  // Advice to trust nothing would be no use, and about a third of these logs try b often.
+  Console.print("{trusted} of 300 scores were to be trusted")
+  if trusted < 75 { fail TrustedTooFew { count: trusted } }
 }
