@@ -20,6 +20,7 @@ None.
 14. `report_misses` leaves a decision whose id is `before` or above as it was.
 15. A request that's accepted gets expected rewards within 0.001 of the exact fit's, for rewards from 0 to 1, situations like those it has learned from, and runs of a million decisions. Features, and pairs' products, of up to 10⁴ × √regularization are never refused as too large.
 16. A reseed changes only the draws to come, which are then those of a new bandit with that seed.
+17. A score's `average_weight` is never negative, NaN or infinite.
 
 ## Other rules
 - The model keeps a weight for each pair of a situation's feature and an option's, as well as for each one alone.
@@ -36,7 +37,7 @@ None.
 - A policy's picks are checked against every decision that's passed for scoring, even one that's then skipped for having no reward.
 - Only a seed's low 64 bits count.
 - A recent score is refused whenever the plain score of the same log is, so a decision of freshness 0 can still cause `:not_finite`.
-- A recent score goes by the F64s that `freshness` gives, which have fewer digits below about 1e-308.
+- A recent score goes by the F64s that `freshness` gives, which have fewer digits below about 1e-308. An `average_weight` that's too small for an F64 is 0.
 - Once `fresh_rewards()` has faded to 0, the estimates are exactly a new bandit's.
 - A `keep` of -0.0 counts as 0.
 - A fade also fails with `:overflow` if the bandit's count of halvings wouldn't fit in an Int, which takes a damaged save or over 10¹⁵ fades.

@@ -141,6 +141,9 @@ A save from an earlier version reads whatever features it logged, and its waitin
 | `mean`, `standard_error` | The estimated reward for each decision, by inverse propensity scoring, and its error. |
 | `normalized_mean` | The weighted average of the rewards, which is slightly biased but usually steadier. |
 | `decisions`, `effective_decisions` | How many were scored, and how many they're worth. If the second is small, trust neither the mean nor its error. |
+| `average_weight` | The mean, over the scored decisions, of the policy's probability of the logged choice divided by the logged probability. It's near 1 when the log has tried what the policy picks. |
+
+**Unless `average_weight` is from 0.9 to 1.1, trust neither `mean` nor its error,** however many effective decisions there are. At 0.5, about half of the policy's picks are missing from the log, and `mean` counts them as earning 0. Well above 1, a few lucky picks count for too much. Only more decisions or more exploration can settle such a score.
 
 Scoring fails with `:no_chance` if the policy could pick an option that had probability 0 in some decision, or wasn't eligible there. It fails with `:no_evidence` if the policy never agrees with a logged choice. It fails with `:no_reward` if a decision has none, unless you add `:skip` or `:count_as(0.0)` as the last argument. If you only report successes, use `:count_as(0.0)` for the decisions that `report_misses` has yet to reach. That only affects the score, and teaches the bandit nothing.
 
@@ -151,6 +154,7 @@ Scoring fails with `:no_chance` if the policy could pick an option that had prob
 | `mean`, `normalized_mean` | Σ pwr, and Σ pwr / Σ pw. |
 | `standard_error` | √(Σ p(wr − mean)² × Q / (1 − Q)), or none unless two scored decisions have a freshness above 0. |
 | `decisions`, `effective_decisions` | How many were scored, whatever their freshness, and (Σ pw)² / Σ (pw)². |
+| `average_weight` | Σ pw. |
 
 The refusals above apply to every logged decision, even one of freshness 0, until you remove it. It's also `:no_evidence` if no scored decision with a freshness above 0 agrees with the policy.
 
@@ -230,6 +234,7 @@ The proofs about scoring are for a policy whose answer depends only on what it's
 - One-hot options that haven't been tried get the same chance, even after fades.
 - Options are drawn as often as their probabilities say, and a `Probability` is in lowest terms.
 - The scores' arithmetic agrees with the textbook's, for weights of every size and each way of treating a missing reward. `mean` is unbiased, and `:refuse` is the default. A score is the same in any unit of reward from 1e-250 to 1e250.
+- `average_weight` is never negative, NaN or infinite. In logs that rarely tried a policy's picks, a score that passes the rule on it is within four standard errors of the truth, plus a tenth of the largest reward.
 - Recent scores agree with their formulas, even if one decision has nearly all the freshness, and with the plain scores if there were no fades.
 - A saved bandit goes on as the original would, with its skips and fades, and saves from earlier versions still read. Workers that start from one save, each with its own seed, choose as often as their logs say.
 - A new model takes the memory that's given under Speed, and removed decisions take only their own. Memory doesn't grow with the number of fades.

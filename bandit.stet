@@ -789,6 +789,7 @@ pub fn score<E>(
   }
 
   claim if succeeds { scoring.is_finite(result) }
+  tested claim if succeeds { 0.0 <= result.average_weight < F64.infinity() }
   claim if succeeds { scoring.counts_decisions(result, log, unreported) }
   claim if fails :no_reward(_) {
     unreported is :refuse and log.any(entry => entry.reward is none)
@@ -817,6 +818,7 @@ pub fn score_random<E>(
   }
 
   claim if succeeds { scoring.is_finite(result) }
+  tested claim if succeeds { 0.0 <= result.average_weight < F64.infinity() }
   claim if succeeds { scoring.counts_decisions(result, log, unreported) }
   claim if fails :no_reward(_) {
     unreported is :refuse and log.any(entry => entry.reward is none)
@@ -849,6 +851,7 @@ pub fn Bandit.score_recent<E>(
   }
 
   claim if succeeds { scoring.is_finite(result) }
+  tested claim if succeeds { 0.0 <= result.average_weight < F64.infinity() }
   claim if succeeds { scoring.counts_decisions(result, @log, unreported) }
   claim if fails :no_reward(_) {
     unreported is :refuse and @log.any(entry => entry.reward is none)
@@ -877,6 +880,7 @@ pub fn Bandit.score_recent_random<E>(
   }
 
   claim if succeeds { scoring.is_finite(result) }
+  tested claim if succeeds { 0.0 <= result.average_weight < F64.infinity() }
   claim if succeeds { scoring.counts_decisions(result, @log, unreported) }
   claim if fails :no_reward(_) {
     unreported is :refuse and @log.any(entry => entry.reward is none)

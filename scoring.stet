@@ -15,6 +15,9 @@ pub data Score {
   // How many decisions were scored, and how many unweighted ones they're worth as evidence.
   decisions: Int,
   effective_decisions: F64,
+  // The decisions' mean weight, which is near 1 if the log has tried what the policy picks. Unless
+  // it's from 0.9 to 1.1, trust neither the mean nor its error.
+  average_weight: F64,
 }
 
 // What to do about a decision that has no reward. Skipping is only fair if whether a reward arrives
@@ -160,6 +163,7 @@ internal fn summarize(log: [Decision], all_weights: [F64], unreported: Unreporte
     normalized_mean,
     decisions: weights.size,
     effective_decisions: total_weight * total_weight / math.dot(weights, weights),
+    average_weight: total_weight / F64(weights.size),
   }
 }
 
@@ -221,9 +225,11 @@ internal fn summarize_recent(
   var evidence = List.filled_by(shares.size, at => shares[at] * weights[at])
 
   total = math.exact_dot(shares, terms)
-  mean = (total / math.exact_sum(shares)).ldexp(exponent)
+  total_share = math.exact_sum(shares)
+  total_evidence = math.exact_sum(evidence)
+  mean = (total / total_share).ldexp(exponent)
   standard_error = error_of_weighted_mean(shares, terms).map(error => error.ldexp(exponent))
-  normalized_mean = (total / math.exact_sum(evidence)).ldexp(exponent)
+  normalized_mean = (total / total_evidence).ldexp(exponent)
   if not mean.is_finite() or not normalized_mean.is_finite() { fail ScoreError.not_finite }
   if standard_error is some(error) and not error.is_finite() { fail ScoreError.not_finite }
 
@@ -235,6 +241,7 @@ internal fn summarize_recent(
     normalized_mean,
     decisions: plain.decisions,
     effective_decisions: math.exact_sum(evidence).powi(2) / math.dot(evidence, evidence),
+    average_weight: total_evidence / total_share,
   }
 }
 

@@ -31,6 +31,7 @@ test "a score matches one that's worked out by hand" {
     normalized_mean: 2.0,
     decisions: 4,
     effective_decisions: 36.0 / 20.0,
+    average_weight: 1.5,
   }
 
   expect score_random(log, (_, _) => lottery([5, 0])) == score(log, (_, _) => "0")
@@ -60,6 +61,7 @@ test "the score is unbiased" (arms: Arms) {
   truth = F64(arms.sum(arm => Int(arm.wanted) * arm.reward)) / F64(policy.total)
   found = score_random(log, (_, _) => policy)
   expect (found.mean - truth).abs() < 1e-10 and (found.normalized_mean - truth).abs() < 1e-10
+  expect found.average_weight.is_near(1.0, 1e-14)
 }
 
 test "a policy that picks an option with no chance is refused" {
@@ -119,6 +121,7 @@ test "a rare choice gets its whole weight" {
   total = each(1000, 1 << 40, Int.max_value())
   log = [logged(0, [1, total - 1], 0, 1.0)]
   expect score(log, (_, _) => "0").mean == F64(total)
+  expect score(log, (_, _) => "0").average_weight == F64(total)
   expect score_random(log, (_, _) => Lottery.even(2)).mean == F64(total) / 2.0
   expect score_random(log, (_, _) => log[0].lottery).mean == 1.0
 }

@@ -12,7 +12,9 @@ const options: List<Option> = [
 ]
 
 // This is the README's advice.
-fn is_trusted(score: Score) -> Bool { score.effective_decisions >= 100.0 }
+fn is_trusted(score: Score) -> Bool {
+  score.effective_decisions >= 100.0 and 0.9 <= score.average_weight <= 1.1
+}
 
 fn reward(name: Str) -> F64 {
   if name == "a" { 0.7 } else { 0.5 }

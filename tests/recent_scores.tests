@@ -13,6 +13,7 @@ fn expect_near(found: Score, expected: Score) {
   expect is_near(found.mean, expected.mean)
   expect is_near(found.normalized_mean, expected.normalized_mean)
   expect is_near(found.effective_decisions, expected.effective_decisions)
+  expect is_near(found.average_weight, expected.average_weight)
   expect (found.standard_error is none) == (expected.standard_error is none)
   expect is_near(found.standard_error else 0.0, expected.standard_error else 0.0)
 }
@@ -35,6 +36,7 @@ test "a recent score matches one that's worked out by hand" {
     normalized_mean: 1.0 / 3.0,
     decisions: 3,
     effective_decisions: 1.8,
+    average_weight: 1.2,
   })
 
   expect_near(player.score_recent_random((_, _) => lottery([1, 3])), Score {
@@ -43,7 +45,38 @@ test "a recent score matches one that's worked out by hand" {
     normalized_mean: 7.0 / 9.0,
     decisions: 3,
     effective_decisions: 81.0 / 41.0,
+    average_weight: 0.9,
   })
+}
+
+test "the average weight is over the scored decisions, and goes by freshness in a recent score" {
+  var player = Bandit(exploring, 2)
+  expect List.filled_by(2, _ => player.choose([], [a, b]).name) == ["a", "b"]
+  player.fade(0.5)
+  expect player.choose([], [a, b]).name == "a"
+  for id in [0, 2] { player.report(id, 1.0) }
+  expect bandit.score(player.log, (_, _) => "a", :skip).average_weight == 2.0
+  expect bandit.score(player.log, (_, _) => "a", :count_as(0.0)).average_weight == 4.0 / 3.0
+
+  player.report(1, 1.0)
+  expect bandit.score(player.log, (_, _) => "a").average_weight == 4.0 / 3.0
+  expect bandit.score(player.log, (_, _) => "b").average_weight == 2.0 / 3.0
+  expect bandit.score_random(player.log, (_, _) => Lottery.even(2)).average_weight == 1.0
+  expect player.score_recent((_, _) => "a").average_weight == 1.5
+  expect player.score_recent((_, _) => "b").average_weight == 0.5
+  expect player.score_recent_random((_, _) => Lottery.even(2)).average_weight == 1.0
+}
+
+test "an average weight that's too small for an F64 is 0, and the score is still given" {
+  var player = Bandit(exploring, 2)
+  expect player.choose([], [a, b]).name == "a"
+  player.fade(5e-324)
+  expect player.choose([], [a, b, Option { ..b, name: "c" }]).name != "a"
+  found = player.score_recent_random((_, options) => {
+    if options.size == 2 { lottery([1, 1 << 62]) } else { lottery([1, 0, 0]) }
+  }, :count_as(1.0))
+
+  expect found.average_weight == 0.0 and found.normalized_mean == 1.0
 }
 
 test "decisions of freshness 0 are counted, but aren't evidence" {
@@ -63,6 +96,7 @@ test "decisions of freshness 0 are counted, but aren't evidence" {
     normalized_mean: 4.0,
     decisions: 3,
     effective_decisions: 1.0,
+    average_weight: 1.0,
   }
 }
 
@@ -117,6 +151,7 @@ test "the error is right when one decision has nearly all the freshness" {
     normalized_mean: mean,
     decisions: 2,
     effective_decisions: 1.0 / q,
+    average_weight: 1.0,
   })
 }
 
@@ -130,7 +165,7 @@ test "a policy that only agrees with very stale decisions is still scored by the
 
   found = player.score_recent((_, _) => "a", :skip)
   expect is_near(found.mean, 4e100 * keep) and is_near(found.normalized_mean, 2e100)
-  expect is_near(found.effective_decisions, 2.0)
+  expect is_near(found.effective_decisions, 2.0) and is_near(found.average_weight, 2.0 * keep)
 }
 
 data Undecided {}
@@ -168,6 +203,7 @@ fn textbook(rows: [Row]) -> Score {
     normalized_mean: mean / weights,
     decisions: rows.size,
     effective_decisions: weights.powi(2) / squared_weights,
+    average_weight: weights,
   }
 }
 

@@ -50,6 +50,7 @@ fn textbook(rows: [Row], unreported: Unreported) -> Outcome {
     normalized_mean: total / weights,
     decisions: count,
     effective_decisions: weights.powi(2) / squared_weights,
+    average_weight: weights / F64(count),
   })
 }
 
@@ -70,6 +71,7 @@ fn expect_same(found: Outcome, expected: Outcome) {
     theirs.effective_decisions,
     1e-12 * theirs.effective_decisions,
   )
+  expect ours.average_weight.is_near(theirs.average_weight, 1e-12 * theirs.average_weight)
   expect (ours.standard_error is none) == (theirs.standard_error is none)
   if ours.standard_error is some(error) and theirs.standard_error is some(plain) {
     expect error.is_near(plain, 1e-12 * (plain + theirs.mean.abs()))
