@@ -82,6 +82,8 @@ fn on_timer(edit layouts: Bandit, edit noted: Int) -> List<Decision> {
 ```
 **Call `report_misses` before `remove_before`,** since a decision that's removed while it's waiting is never learned from.
 
+**If you also fade, wait for clicks for at most a twentieth of the half-life.** This timer waits for up to two of its periods, so run it at least 40 times in each half-life. [Letting old rewards fade](#letting-old-rewards-fade) says why.
+
 It's the same as reporting 0.0 for each of those decisions, oldest first. They stay in the log, and a click that comes later fails with `:already_reported`. `before` can be any number, and removed and skipped ids are passed over. A bandit that's read back doesn't know of the clicks since its save, so report those again first if you can, or they'll count as misses.
 
 If there's no miss to report, it returns 0. Otherwise it fails with `:out_of_range` if your `reward_range` leaves out 0, and with `:overflow` if one of the zeros would overflow the fit, which takes enormous rewards. Either way it reports none of them, and they all still wait. To get past a decision that overflows, report the zeros one at a time, and then remove the decision that was refused.
@@ -106,6 +108,8 @@ fn let_time_pass(edit layouts: Bandit, elapsed: Duration, half_life: Duration) {
 | 1 | never fades | 1% |
 | 0.9 | 6,600 | 94% |
 | 0.1 | 300 | 73% |
+
+**If you report misses, wait for clicks for at most a twentieth of the half-life,** which means running their timer at least 40 times in each half-life. Clicks count at once, while their misses are still waiting, so whatever was chosen lately looks too good. In test/late_misses.stet, with a half-life of 6,600 decisions, it chooses best about 90% of the time at that limit, and about 60% if the wait is a whole half-life. If clicks take longer to come, lengthen the half-life.
 
 A `keep` of 1 changes nothing, and 0 gives exactly a new bandit's estimates. A freshness that's too small for an F64 is 0, and such a decision's reward is checked, logged and counted, but teaches nothing. A `keep` that's NaN or outside 0 to 1 fails with `:bad_keep`, and a fade that would overflow the fit fails with `:overflow`.
 
@@ -229,7 +233,7 @@ The proofs about scoring are for a policy whose answer depends only on what it's
 - The fit and its uncertainty agree with a textbook ridge regression, for tiny and huge rewards and for wide models. The fit is still right after a long run, and the bandit learns.
 - After a million decisions, with features of every size up to the limit, with or without fades, the expected rewards are within 0.001 of an exact fit's, even for options that haven't been tried. That's tested with up to 20 weights.
 - After fades of every size, and with late rewards, the fit agrees with a textbook weighted one, and no option is more uncertain than it is to a new bandit. Freshness and `fresh_rewards()` agree with plain products, and a bandit that fades follows a change in tastes.
-- `report_misses` leaves exactly the save that reporting each 0 by hand would, and a bandit that's told only of clicks and calls it learns.
+- `report_misses` leaves exactly the save that reporting each 0 by hand would, and a bandit that's told only of clicks and calls it learns. So does one that also fades, at the longest wait for clicks that's advised.
 - The matrix behind the uncertainties stays finite, on inputs of every size.
 - One-hot options that haven't been tried get the same chance, even after fades.
 - Options are drawn as often as their probabilities say, and a `Probability` is in lowest terms.

@@ -5,8 +5,9 @@ import random
 
 data ChoseBadly { keep: F64, seed: Int }
 
-// How many decisions there are between calls of the timer. The README sets no limit.
-fn timer_period(half_life: F64) -> Int { (half_life / 2.0).to_int() else panic("it's finite") }
+// How many decisions there are between calls of the timer. A decision waits for up to two such
+// periods, and the README allows a twentieth of the half-life.
+fn timer_period(half_life: F64) -> Int { (half_life / 40.0).to_int() else panic("it's finite") }
 
 // Returns how often it chose the best option in decisions 200,000 to 299,999.
 fn share_of_best(keep: F64, seed: Int) -> F64 {
