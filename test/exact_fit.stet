@@ -26,6 +26,20 @@ data World {
 // Whether the chance of a reward is fixed, jumps halfway through, or differs with no pattern.
 type Rewards = steady | jumping | uneven
 
+// Few drawn worlds are like this. Its two situations are nearly the same but earn differently, so
+// its weights are large and nearly cancel, and there's a fade after each decision.
+const close_situations = World {
+  settings: Settings { situation_size: 3, option_size: 3 },
+  situation_count: 2,
+  variety: 1e-7,
+  situation_share: 1.0,
+  tried_share: 1e-4,
+  is_one_hot: false,
+  rewards: :uneven,
+  keep: 0.999_999,
+  fade_period: 1,
+}
+
 fn pick<T: Copy>(edit rng: random.Rng, items: [T]) -> T { items[rng.below(items.size)] }
 
 fn draw_world(edit rng: random.Rng) -> World {
@@ -193,11 +207,16 @@ fn exact_weights(tallies: [Tally], regularization: F64) -> List<Integer> {
 }
 
 fn main() {
-  seeds = Env.args().map(arg => arg.to_int() else panic("a seed is a whole number"))
+  ends = Env.args().map(arg => arg.to_int() else panic("a seed is a whole number"))
+  seeds: List<Int> = match ends {
+    [first, end] => List.filled_by(end - first, at => first + at)
+    else => [4, 5, 6, 7, 8, 9, 10, 23]
+  }
+
   var failure: WrongEstimate? = none
-  for seed in (seeds.get(0) else 4)..(seeds.get(1) else 11) {
+  for seed in seeds {
     var rng = random.new(seed)
-    world = draw_world(edit rng)
+    world = if seed % 20 == 3 { close_situations } else { draw_world(edit rng) }
     error = play(world, edit rng)
     Console.print("{error} off in world {seed}, {world}")
     if not (error <= 0.001) { failure = WrongEstimate { seed, error } }
