@@ -1,7 +1,8 @@
 # Notes
 
 ## Open questions about the spec
-None.
+1. Rule 15 can't be kept for a save from before the limit was lowered, if rounding has already spoiled its fit, or a waiting decision's features are over the limit. Such a save reads and goes on, as the ticket asks, with no warning. Should it give one?
+2. Is rule 15 meant to cover an option whose features are thousands of times those of any that was tried? I took it to. That's why long runs with ordinary features keep extra digits too, and take up to 1.3 times as long.
 
 ## Rules that must always hold
 1. Only an option that I said was eligible is ever chosen.

@@ -174,7 +174,7 @@ With d = (situation_size + 1) × (option_size + 1), the model takes about 4d² b
 | 50 | 20 | 100 | 1.2 ms |
 | 4 | 4 | 100,000 | 20 ms |
 
-Where rounding could show in an estimate, the model keeps part of itself with twice the digits. That starts by itself if some features follow from others, as one-hot options do: after about 25,000 rewards with features near 1, or 100 at the limit. A long run then typically takes up to 1.3 times as long. At worst, the model takes twice the memory, and a reward or a fade three times as long.
+Where rounding could show in an estimate, the model keeps part of itself with twice the digits. That starts by itself if some features follow from others, as one-hot options do: after about 25,000 rewards with features near 1, or 50 at the limit. A long run then typically takes up to 1.3 times as long. At worst, the model takes twice the memory, a reward two and a half times as long, and a fade four times.
 
 `report_misses` takes as long as reporting its zeros one at a time, plus a look through the log up to `before`. If it finds any, it also makes a second copy of the model while it runs, which takes about as long as learning one reward. In test/many_misses.stet, a million misses with no features take 0.1 s.
 

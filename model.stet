@@ -170,8 +170,11 @@ pub fn Model.learn(
   variance = 1.0 + math.dot(spread, spread)
   step = (scale * reward - math.dot(@weights, terms)) / variance
 
-  var weights = copy @weights
+  // With wide rows, the weights can be large and nearly cancel. So the rows' changes are added up
+  // first, and each weight is only rounded once.
+  var weights = if @lows.is_empty() { copy @weights } else { List.filled(@weights.size, 0.0) }
   for at, row in @root { add_scaled(edit weights[..row.size], step * spread[at], row) }
+  if not @lows.is_empty() { add_scaled(edit weights, 1.0, @weights) }
   if not variance.is_finite() or not weights.all(weight => weight.is_finite()) { return false }
 
   @weights = weights
@@ -262,10 +265,12 @@ pub fn Model.fade(edit self, keep: F64, regularization: F64) -> Bool {
   // can grow a lot on the way.
   var weights = copy @weights
   exponent = scaling.rescale(edit weights)
+  var change = List.filled(weights.size, 0.0)
   for term in 0..weights.size {
-    regularize(edit weights, edit root, edit lows, term, lost * regularization.sqrt())
+    regularize(edit weights, edit change, edit root, edit lows, term, lost * regularization.sqrt())
   }
 
+  add_scaled(edit weights, 1.0, change)
   for edit weight in weights { weight = weight.ldexp(exponent) }
 
   // What's left of a feature that's no longer seen would end up as subnormal numbers, which round
@@ -292,15 +297,17 @@ fn drop_below(edit numbers: [F64], smallest: F64) {
 
 // Adds pull² to one term's regularization, by learning a reward of 0 for terms that are all 0
 // except that one, which is `pull`. Learning it in the usual way would find the term's own weight
-// and column of R by subtraction, which leaves nothing but rounding when `keep` is tiny.
+// and column of R by subtraction, which leaves nothing but rounding when `keep` is tiny. With wide
+// rows, the weights' change is added up apart from them, as in `learn`.
 fn regularize(
   edit weights: [F64],
+  edit change: [F64],
   edit root: [List<F64>],
   edit lows: [List<F64>],
   term: Int,
   pull: F64,
 ) {
-  require 0 <= term < weights.size, weights.size == root.size
+  require 0 <= term < weights.size, weights.size == change.size == root.size
   proved require every at, row in root { row.size == at + 1 }
   proved require lines_up(lows, root)
   claim every at, row in root { row.size == at + 1 }
@@ -319,9 +326,13 @@ fn regularize(
   length = shrink(edit root[term..], edit lows, spread, edit carried)
 
   // The rest of the carried row is now Rᵀ·spread / length, which is the way that the weights move.
-  weight = weights[term]
-  add_scaled(edit weights, -weight * (pull / length), carried)
-  if lows.is_empty() { weights[term] = weight / length / length }
+  weight = weights[term] + change[term]
+  if lows.is_empty() {
+    add_scaled(edit weights, -weight * (pull / length), carried)
+    weights[term] = weight / length / length
+  } else {
+    add_scaled(edit change, -weight * (pull / length), carried)
+  }
 }
 
 // Updates rows of R for new terms x, given their items of spread = R·x. Each row is rotated against

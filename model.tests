@@ -208,3 +208,16 @@ test "rows are widened from the first that's redundant, and only once rounding c
 
   expect model.lows.size == wide_rows
 }
+
+// Each of the last 39 rows moves the first weight by less than its last digit, and together they
+// count.
+test "with wide rows, a large weight doesn't lose small changes" {
+  var model = Model(39, 0, 1.0)
+  model.lows = model.root.map(row => List.filled(row.size, 0.0))
+  model.weights[0] = 1000.0
+  for edit row in model.root[1..] { row[0] = 1e-14 }
+
+  situation = List.filled(39, 1.0)
+  expect model.learn(situation, [], 1000.0 + 41.0)
+  expect model.weights[0].is_near(1001.0 + 39e-14, 12e-14)
+}
