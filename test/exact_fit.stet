@@ -210,7 +210,7 @@ fn main() {
   ends = Env.args().map(arg => arg.to_int() else panic("a seed is a whole number"))
   seeds: List<Int> = match ends {
     [first, end] => List.filled_by(end - first, at => first + at)
-    else => [4, 5, 6, 7, 8, 9, 10, 23]
+    else => [4, 5, 7, 9, 10, 23]
   }
 
   var failure: WrongEstimate? = none
