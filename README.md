@@ -176,6 +176,8 @@ With d = (situation_size + 1) × (option_size + 1), the model takes about 4d² b
 
 Where rounding could show in an estimate, the model keeps part of itself with twice the digits. That starts by itself if some features follow from others, as one-hot options do: after about 25,000 rewards with features near 1, or 50 at the limit. A long run then typically takes up to 1.3 times as long. At worst, the model takes twice the memory, a reward two and a half times as long, and a fade four times.
 
+`remove_before` takes time in proportion to the decisions that it keeps, so remove many at a time. A decision logs the features of all its options, so one among n one-hot options takes about 8n² bytes.
+
 `report_misses` takes as long as reporting its zeros one at a time, plus a look through the log up to `before`. If it finds any, it also makes a second copy of the model while it runs, which takes about as long as learning one reward. In test/many_misses.stet, a million misses with no features take 0.1 s.
 
 A fade takes time in proportion to d³, which is less than half as long as learning d rewards in the models below, however long the log is. It needs a second copy of the model while it runs. Once a bandit has been faded, each new decision in its log takes 16 more bytes. These times are from test/many_fades.stet, where choosing and fading a million times with no features takes 0.4 s.
