@@ -2,10 +2,9 @@ import json
 import math
 import random
 import ./plain { Sample }
+import ./tests/shared/offers { pair }
 
 fn option(name: Str, features: [F64]) -> Option { Option { name, features: copy features } }
-
-fn pair() -> List<Option> { [option("a", one_hot(0, 2)), option("b", one_hot(1, 2))] }
 
 const small = Settings { situation_size: 1, option_size: 2 }
 
@@ -16,7 +15,7 @@ fn chances(lottery: Lottery) -> Text {
 expect one_hot(1, 3) == [0.0, 1.0, 0.0]
 
 test "options that tie share the favorite's probability" {
-  expect chances(Bandit(small, 1).lottery([0.5], pair())) == "1/2 1/2"
+  expect chances(Bandit(small, 1).lottery([0.5], pair)) == "1/2 1/2"
 }
 
 test "with nothing learned, the option that's least certain is favored" {
@@ -29,22 +28,22 @@ test "with nothing learned, the option that's least certain is favored" {
 test "a request that makes no sense is refused, with the reason" {
   bandit = Bandit(small, 1)
   expect bandit.lottery([1.0], []) fails :no_options
-  expect bandit.lottery([], pair()) fails :wrong_situation_size(1, 0)
-  expect bandit.lottery([1.0], pair() + [option("c", [1.0])]) fails :wrong_option_size("c", 2, 1)
-  expect bandit.lottery([1.0], pair() + [option("a", [1.0, 1.0])]) fails :repeated_name("a")
+  expect bandit.lottery([], pair) fails :wrong_situation_size(1, 0)
+  expect bandit.lottery([1.0], pair + [option("c", [1.0])]) fails :wrong_option_size("c", 2, 1)
+  expect bandit.lottery([1.0], pair + [option("a", [1.0, 1.0])]) fails :repeated_name("a")
 
   bad = each(F64.nan(), F64.infinity(), -F64.infinity())
-  expect bandit.lottery([bad], pair()) fails :not_finite
-  expect bandit.lottery([1.0], pair() + [option("c", [0.0, bad])]) fails :not_finite
+  expect bandit.lottery([bad], pair) fails :not_finite
+  expect bandit.lottery([1.0], pair + [option("c", [0.0, bad])]) fails :not_finite
 }
 
 test "features that would swamp the fit with rounding are refused" {
   bandit = Bandit(small, 1)
-  _ = bandit.lottery([1e4], pair())
+  _ = bandit.lottery([1e4], pair)
   _ = bandit.lottery([100.0], [option("a", [0.0, 100.0])])
-  expect bandit.lottery([-2e4], pair()) fails :too_large
+  expect bandit.lottery([-2e4], pair) fails :too_large
   expect bandit.lottery([200.0], [option("a", [0.0, 100.0])]) fails :too_large
-  _ = Bandit(Settings { ..small, regularization: 4.0 }, 1).lottery([-2e4], pair())
+  _ = Bandit(Settings { ..small, regularization: 4.0 }, 1).lottery([-2e4], pair)
 }
 
 // Each regularization is given with the limit that the README states for it.
@@ -58,7 +57,7 @@ test "the limit on features goes by the square root of the regularization" {
   (x, y) = each((large, 0.0), (0.0, large), (large, 0.5), (0.5, large), (large / 8.0, -8.0))
   situation: List<F64> = each([x, 0.25], [0.25, x])
   odd = option("odd", each([y, 0.25], [0.25, y]))
-  options = each([odd] + pair(), pair() + [odd])
+  options = each([odd] + pair, pair + [odd])
   if is_allowed {
     expect bandit.lottery(situation, options) succeeds
   } else {
@@ -86,7 +85,7 @@ test "the model's constant doesn't count toward the limit" {
 
 test "a request that's too large changes nothing, and is told the limit and what to do" {
   var bandit = Bandit(small, 1)
-  advice = bandit.choose([1e8], pair()).name catch e { "{e}" }
+  advice = bandit.choose([1e8], pair).name catch e { "{e}" }
   expect advice.contains("1e4 times the square root")
     and advice.contains("raise the regularization")
   expect json.encode(bandit) == json.encode(Bandit(small, 1))
@@ -105,24 +104,24 @@ test "the fit is still right with the largest features that are accepted" {
 
   for _ in 0..2000 {
     x = world.float()
-    choice = bandit.choose([x * size], pair())
+    choice = bandit.choose([x * size], pair)
     bandit.report(choice.id, if choice.name == "a" { 3.0 * x } else { -x })
   }
 
-  estimates = bandit.estimates([0.5 * size], pair())
+  estimates = bandit.estimates([0.5 * size], pair)
   expect estimates[0].expected.is_near(1.5, 1e-3) and estimates[1].expected.is_near(-0.5, 1e-3)
 }
 
 fn accepts(bandit: Bandit, x: F64) -> Bool {
-  _ = bandit.lottery([x], pair()) catch _ { return false }
+  _ = bandit.lottery([x], pair) catch _ { return false }
   true
 }
 
 test "settings that overflow are refused and not rounded" {
   expect Bandit(Settings { ..small, optimism: F64.max_value() }, 1)
-    .lottery([1.0], pair()) fails :overflow
+    .lottery([1.0], pair) fails :overflow
   exploration = Probability(1, Int.max_value())
-  expect Bandit(Settings { ..small, exploration }, 1).lottery([1.0], pair()) fails :too_many_tickets
+  expect Bandit(Settings { ..small, exploration }, 1).lottery([1.0], pair) fails :too_many_tickets
 }
 
 expect "{RequestError.wrong_option_size("c", 2, 1)}" == "option c has 1 feature, and needs 2"
@@ -175,7 +174,7 @@ test "the seed decides the choices" {
 
 test "a decision is learned from once" {
   var bandit = Bandit(small, 1)
-  choice = bandit.choose([0.5], pair())
+  choice = bandit.choose([0.5], pair)
   bandit.report(choice.id, 2.0)
   expect bandit.decision(choice.id)?.reward == 2.0 and bandit.rewards_learned() == 1
 
@@ -187,8 +186,8 @@ test "a decision is learned from once" {
 
 test "a refused reward can be corrected" {
   var bandit = Bandit(small, 1)
-  first = bandit.choose([0.5], pair()[..1])
-  second = bandit.choose([0.5], pair()[..1])
+  first = bandit.choose([0.5], pair[..1])
+  second = bandit.choose([0.5], pair[..1])
   bandit.report(first.id, F64.max_value())
   expect bandit.report(second.id, each(F64.nan(), F64.infinity())) fails :not_finite
   expect bandit.report(second.id, -F64.max_value()) fails :overflow
@@ -197,18 +196,18 @@ test "a refused reward can be corrected" {
 
 test "removing old decisions keeps what was learned, and never reuses their ids" {
   var bandit = Bandit(small, 1)
-  for _ in 0..3 { _ = bandit.choose([0.5], pair()) }
+  for _ in 0..3 { _ = bandit.choose([0.5], pair) }
   bandit.report(0, 1.0)
-  estimates = bandit.estimates([0.5], pair())
+  estimates = bandit.estimates([0.5], pair)
 
   expect bandit.remove_before(Int.min_value()).is_empty()
   expect bandit.remove_before(2).map(entry => (entry.id, entry.reward)) == [(0, 1.0), (1, none)]
   expect bandit.report(each(0, 1), 1.0) fails :removed
-  expect bandit.decision(1) is none and bandit.estimates([0.5], pair()) == estimates
+  expect bandit.decision(1) is none and bandit.estimates([0.5], pair) == estimates
 
   bandit.report(2, 1.0)
   expect bandit.remove_before(Int.max_value()).size == 1
-  expect bandit.choose([0.5], pair()).id == 3 and bandit.rewards_learned() == 2
+  expect bandit.choose([0.5], pair).id == 3 and bandit.rewards_learned() == 2
 }
 
 // Neither option is better on average, so only the situation can tell them apart.
@@ -216,12 +215,12 @@ test "it learns which option suits which situation" {
   var bandit = Bandit(small, each(1, 2, 3)), world = random.new(99)
   for _ in 0..500 {
     x = 2.0 * world.float() - 1.0
-    choice = bandit.choose([x], pair())
+    choice = bandit.choose([x], pair)
     bandit.report(choice.id, (if choice.name == "a" { x } else { -x }) + 0.3 * world.normal())
   }
 
-  expect chances(bandit.lottery([0.4], pair())) == "39/40 1/40"
-  expect chances(bandit.lottery([-0.4], pair())) == "1/40 39/40"
+  expect chances(bandit.lottery([0.4], pair)) == "39/40 1/40"
+  expect chances(bandit.lottery([-0.4], pair)) == "1/40 39/40"
 }
 
 // Few values are used, so that steps often name the same decision.
@@ -330,8 +329,8 @@ test "it follows a plain model through any calls" (steps: Steps, seed: Int, has_
     expect bandit.fresh_rewards().is_near(math.sum_of(samples, sample => sample.freshness), 1e-13)
   }
 
-  for at, estimate in bandit.estimates([1.5], pair()) {
-    (expected, uncertainty) = plain.estimate(samples, 2.0, [1.5], pair()[at].features)
+  for at, estimate in bandit.estimates([1.5], pair) {
+    (expected, uncertainty) = plain.estimate(samples, 2.0, [1.5], pair[at].features)
     expect (estimate.expected - expected).abs() + (estimate.uncertainty - uncertainty).abs() < 1e-9
   }
 }

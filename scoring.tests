@@ -1,12 +1,8 @@
 import random
-import ./bandit { Bandit, Option, Probability, Settings, one_hot, score, score_random }
+import ./bandit { Bandit, Probability, Settings, score, score_random }
+import ./tests/shared/offers { numbered }
 
 fn lottery(tickets: [Int]) -> Lottery { Lottery.of(copy tickets) else panic("bad tickets") }
-
-// Options named "0", "1" and so on.
-fn numbered(size: Size) -> List<Option> {
-  List.filled_by(size, at => Option { name: "{at}", features: one_hot(at, size) })
-}
 
 fn logged(id: Int, tickets: [Int], chosen: Int, reward: F64?) -> Decision {
   require 0 <= chosen < tickets.size, tickets[chosen] > 0, (reward else 0.0).is_finite()

@@ -1,6 +1,7 @@
 // Plays in a world whose best options change, and fails if a bandit that fades doesn't follow them.
-import bandit { Bandit, Option, Settings, one_hot }
+import bandit { Bandit, Settings }
 import random
+import ../tests/shared/offers { numbered }
 
 data ChoseBadly { seed: Int }
 
@@ -8,7 +9,7 @@ data ChoseBadly { seed: Int }
 fn share_of_best(keep: F64, seed: Int) -> F64 {
   var player = Bandit(Settings { situation_size: 1, option_size: 4 }, seed)
   var world = random.new(1000 + seed), best_choices = 0
-  options = List.filled_by(4, at => Option { name: "{at}", features: one_hot(at, 4) })
+  options = numbered(4)
   for round in 0..70_000 {
     x = F64(world.below(2))
     var chances = [0.1 + 0.1 * x, 0.12, 0.08, 0.2 - 0.15 * x]

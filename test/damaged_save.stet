@@ -1,9 +1,10 @@
 // The claims about the model's root and about freshness are `tested claim`s, and a test might pass
 // just because tests check those. This shows that a built program's readers check them too, in both
 // formats.
-import bandit { Bandit, Option, Settings }
+import bandit { Bandit, Settings }
 import bytes
 import json
+import ../tests/shared/offers { only }
 
 data Misread { format: Text, item: F64 }
 
@@ -32,7 +33,7 @@ fn main() {
   // give the decision a freshness above 1.
   var faded = fresh
   faded.fade(0.875)
-  _ = faded.choose([], [Option { name: "only", features: [] }])
+  _ = faded.choose([], [only])
   faded.fade(0.75)
   for item in [0.625, 0.9, 1.5, -0.625, F64.nan()] {
     check_edit(faded, 0.65625, item, is_sound: item == 0.625)

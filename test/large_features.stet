@@ -1,12 +1,12 @@
 // Plays long runs with features that are large for their regularization. It fails unless each is
 // either refused as too large, or ends within 0.001 of the right expected rewards.
-import bandit { Bandit, Option, RequestError, Settings, one_hot }
+import bandit { Bandit, Option, RequestError, Settings }
 import random
+import ../tests/shared/offers { numbered }
 
 data WrongRuns { count: Int }
 
-const options: List<Option> =
-  List.filled_by(3, at => Option { name: "{at}", features: one_hot(at, 3) })
+const options: List<Option> = numbered(3)
 
 // A run that's refused has no error.
 data Run { title: Text, error: F64?, may_be_refused: Bool = true }

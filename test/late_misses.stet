@@ -1,7 +1,8 @@
 // Follows the README on both misses and fading, with the longest wait for clicks that it allows,
 // and fails if the bandit then chooses badly.
-import bandit { Bandit, Option, Settings, one_hot }
+import bandit { Bandit, Settings }
 import random
+import ../tests/shared/offers { numbered }
 
 data ChoseBadly { keep: F64, seed: Int }
 
@@ -14,7 +15,7 @@ fn share_of_best(keep: F64, seed: Int) -> F64 {
   period = timer_period(1000.0 * 0.5.ln() / keep.ln())
   var player = Bandit(Settings { situation_size: 1, option_size: 4 }, seed)
   var world = random.new(1000 + seed), best_choices = 0, noted = 0
-  options = List.filled_by(4, at => Option { name: "{at}", features: one_hot(at, 4) })
+  options = numbered(4)
   for round in 0..300_000 {
     x = F64(world.below(2))
     chances = [0.1 + 0.1 * x, 0.12, 0.08, 0.2 - 0.15 * x]

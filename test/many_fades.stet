@@ -2,6 +2,7 @@
 import bandit { Bandit, Option, Settings }
 import bytes
 import random
+import ../tests/shared/offers { only }
 
 data WrongAnswer { found: F64 }
 
@@ -13,11 +14,11 @@ fn expect_near(found: F64, expected: F64, tolerance: F64) {
 
 fn fade_after_each_decision() {
   var original = Bandit(Settings { situation_size: 0, option_size: 0 }, seed: 1)
-  only = [Option { name: "only", features: [] }]
+  options = [only]
 
   start = Clock.monotonic()
   for _ in 0..decisions {
-    _ = original.choose([], only)
+    _ = original.choose([], options)
     original.fade(0.999)
   }
 
@@ -26,14 +27,14 @@ fn fade_after_each_decision() {
   restored = Clock.monotonic()
   for id in 0..decisions { player.report(id, 1.0) }
   reported = Clock.monotonic()
-  recent = player.score_recent((_, _) => "only")
+  recent = player.score_recent((_, _) => only.name)
   scored = Clock.monotonic()
 
   Console.print("{chosen - start} to choose and fade {decisions.with_commas()} times")
   Console.print("{restored - chosen} to save the bandit and read it back")
   Console.print("{reported - restored} to report the rewards")
   Console.print("{scored - reported} for a recent score")
-  expect_near(player.estimates([], only)[0].expected, 0.999, 1e-9)
+  expect_near(player.estimates([], options)[0].expected, 0.999, 1e-9)
   expect_near(player.fresh_rewards(), 999.0, 1e-6)
   expect_near(recent.mean, 1.0, 1e-9)
   expect_near(recent.effective_decisions, 1999.0, 1e-6)

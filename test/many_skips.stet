@@ -1,7 +1,8 @@
 // Times a long log that has a long skip before each decision. It wouldn't finish if a call walked
 // through the skipped ids, or if a report or a reader compared each decision with every other.
-import bandit { Bandit, Option, Settings }
+import bandit { Bandit, Settings }
 import bytes
+import ../tests/shared/offers { only }
 
 data LostDecisions {}
 
@@ -9,12 +10,12 @@ const decisions = 1_000_000
 
 fn main() {
   var original = Bandit(Settings { situation_size: 0, option_size: 0 }, seed: 1)
-  only = [Option { name: "only", features: [] }]
+  options = [only]
 
   start = Clock.monotonic()
   for _ in 0..decisions {
     original.skip_to(original.next_id + (1 << 42))
-    _ = original.choose([], only)
+    _ = original.choose([], options)
   }
 
   chosen = Clock.monotonic()

@@ -1,6 +1,7 @@
 // Reports only the clicks, and fails if `report_misses` isn't enough to find the best options.
-import bandit { Bandit, Option, Settings, one_hot }
+import bandit { Bandit, Settings }
 import random
+import ../tests/shared/offers { numbered }
 
 data ChoseBadly { seed: Int }
 
@@ -8,7 +9,7 @@ data ChoseBadly { seed: Int }
 fn share_of_best(reports_misses: Bool, seed: Int) -> F64 {
   var player = Bandit(Settings { situation_size: 1, option_size: 4 }, seed)
   var world = random.new(1000 + seed), best_choices = 0, noted = player.next_id
-  options = List.filled_by(4, at => Option { name: "{at}", features: one_hot(at, 4) })
+  options = numbered(4)
   for round in 0..20_000 {
     x = F64(world.below(2))
     chances = [0.1 + 0.1 * x, 0.12, 0.08, 0.2 - 0.15 * x]

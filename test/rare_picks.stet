@@ -1,15 +1,11 @@
 // Scores policies that pick what the log rarely tried, and fails if the README says to trust a
 // score that's far from the truth.
-import bandit { Bandit, Option, Probability, Score, Settings, one_hot }
+import bandit { Bandit, Probability, Score, Settings }
 import random
+import ../tests/shared/offers { pair }
 
 data Misled { mean: F64, truth: F64 }
 data TrustedTooFew { count: Int }
-
-const options: List<Option> = [
-  Option { name: "a", features: one_hot(0, 2) },
-  Option { name: "b", features: one_hot(1, 2) },
-]
 
 // This is the README's advice.
 fn is_trusted(score: Score) -> Bool {
@@ -27,7 +23,7 @@ fn check(odds: Int, share: F64, seed: Int) -> Bool {
   var player =
     Bandit(Settings { situation_size: 1, option_size: 2, optimism: 0.0, exploration }, seed)
   for _ in 0..100 {
-    for option in options {
+    for option in pair {
       for x in [0.0, 1.0] {
         player.report(player.choose([x], [copy option]).id, reward(option.name))
       }
@@ -36,7 +32,7 @@ fn check(odds: Int, share: F64, seed: Int) -> Bool {
 
   _ = player.remove_before(player.next_id)
   for round in 0..10_000 {
-    choice = player.choose([F64(round) / 1e4], options)
+    choice = player.choose([F64(round) / 1e4], pair)
     player.report(choice.id, reward(choice.name))
   }
 

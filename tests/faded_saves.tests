@@ -1,11 +1,9 @@
 // Checks that freshness survives saving, and that a save can't make anything fresher than 1.
-import bandit { Bandit, Option, Settings, one_hot }
+import bandit { Bandit, Settings }
 import bytes
 import codec
 import json
-
-const a = Option { name: "a", features: one_hot(0, 2) }
-const b = Option { name: "b", features: one_hot(1, 2) }
+import ./shared/offers { a, b }
 
 // Decision 0 has a freshness of 0.25, and decision 1000 of 0.5.
 fn faded_twice(is_prompt: Bool) -> Bandit {

@@ -1,14 +1,10 @@
 // Checks what a fade does to the fit and to freshness.
-import bandit { Bandit, Option, Settings, one_hot }
+import bandit { Bandit, Option, Settings }
 import json
 import random
+import ./shared/offers { numbered, only }
 
 const no_features = Settings { situation_size: 0, option_size: 0 }
-const only = Option { name: "a", features: [] }
-
-fn one_hot_options(size: Size) -> List<Option> {
-  List.filled_by(size, at => Option { name: "{at}", features: one_hot(at, size) })
-}
 
 fn with_decisions(count: Size) -> Bandit {
   var player = Bandit(no_features, 1)
@@ -87,7 +83,7 @@ test "the smallest freshness isn't lost" {
 
 test "the options that haven't been tried still tie after fades" {
   var player = Bandit(Settings { situation_size: 2, option_size: 5 }, 1)
-  options = one_hot_options(5)
+  options = numbered(5)
   player.report(player.choose([1.0, 0.0], options[..1]).id, 0.0)
   for _ in 0..10 { player.fade(0.9) }
 
@@ -125,7 +121,7 @@ test "however it's faded, no option is more uncertain than to a new bandit" (see
   var player = Bandit(settings, 1)
 
   // Rewards for the one-hot options say nothing about the last one, so it stays at the limit.
-  options = one_hot_options(2) + [Option { name: "unknown", features: [-1.0, -1.0] }]
+  options = numbered(2) + [Option { name: "unknown", features: [-1.0, -1.0] }]
   for _ in 0..30 {
     player.report(player.choose([scale * world.float()], options[..2]).id, world.normal())
     player.fade([world.float(), 1.0 - 1e-9, 10.0.powi(-world.below(320))][world.below(3)])
@@ -146,8 +142,8 @@ test "a fade leaves the log and the draws to come alone" {
     fader.fade(0.9)
     expect json.encode(fader.log) == logged
 
-    choice = steady.choose([], one_hot_options(2))
-    expect fader.choose([], one_hot_options(2)) == choice
+    choice = steady.choose([], numbered(2))
+    expect fader.choose([], numbered(2)) == choice
     steady.report(choice.id, 1.0)
     fader.report(choice.id, 1.0)
   }

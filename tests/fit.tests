@@ -2,6 +2,7 @@
 import bandit { Bandit, Option, Settings }
 import random
 import ../plain { Sample }
+import ./shared/offers { only }
 
 // Returns a situation and two options.
 fn request(edit rng: random.Rng, settings: Settings, scale: F64) -> (List<F64>, List<Option>) {
@@ -48,13 +49,12 @@ test "the fit is the textbook's for a wide model" {
 // With no features, the fit is the rewards' sum over their count plus the regularization.
 test "old rewards never fade, and the uncertainty goes on shrinking" {
   var player = Bandit(Settings { situation_size: 0, option_size: 0, regularization: 4.0 }, 1)
-  only = [Option { name: "only", features: [] }]
   for round in 0..50_000 {
-    player.report(player.choose([], only).id, if round < 100 { 1000.0 } else { 1.0 })
+    player.report(player.choose([], [only]).id, if round < 100 { 1000.0 } else { 1.0 })
     if round % 1000 == 0 { _ = player.remove_before(round) }
   }
 
-  estimate = player.estimates([], only)[0]
+  estimate = player.estimates([], [only])[0]
   expect estimate.expected.is_near((100_000.0 + 49_900.0) / 50_004.0, 1e-10)
   expect estimate.uncertainty.is_near(1.0 / 50_004.0.sqrt(), 1e-13)
 }

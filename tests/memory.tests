@@ -1,6 +1,7 @@
 // Checks that memory goes by what's held. A test fails if its isolated work goes over its limit.
-import bandit { Bandit, Decision, Option, Settings }
+import bandit { Bandit, Decision, Settings }
 import tasks
+import ./shared/offers { only }
 
 // Keeps the last `window` decisions in the bandit, and collects the rest as they're handed over.
 // Returns how many decisions there are in all.
@@ -8,7 +9,7 @@ fn archive(decisions: Int, window: Int, batch: Int) -> Int {
   var player = Bandit(Settings { situation_size: 0, option_size: 0 }, 1)
   var batches = List<List<Decision>>()
   for round in 0..decisions {
-    _ = player.choose([], [Option { name: "only", features: [] }])
+    _ = player.choose([], [only])
     if round % batch == 0 { batches.push(player.remove_before(player.next_id - window)) }
   }
 
@@ -36,7 +37,7 @@ test "memory goes by the number of decisions, however they're removed" (
 fn fade_often(decisions: Int) -> Int {
   var player = Bandit(Settings { situation_size: 0, option_size: 0 }, 1)
   for _ in 0..decisions {
-    player.report(player.choose([], [Option { name: "only", features: [] }]).id, 1.0)
+    player.report(player.choose([], [only]).id, 1.0)
     for _ in 0..4 { player.fade(0.99) }
     _ = player.remove_before(player.next_id - 3)
   }

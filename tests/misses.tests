@@ -1,13 +1,11 @@
 // Checks the call that reports a 0 for the decisions that are still waiting.
-import bandit { Bandit, Option, Probability, RewardRange, Settings, one_hot }
+import bandit { Bandit, Probability, RewardRange, Settings }
 import bytes
 import json
 import random
+import ./shared/offers { a, b, only }
 
 const no_features = Settings { situation_size: 0, option_size: 0 }
-const only = Option { name: "a", features: [] }
-const a = Option { name: "a", features: one_hot(0, 2) }
-const b = Option { name: "b", features: one_hot(1, 2) }
 
 fn decide(edit player: Bandit, count: Size) {
   for _ in 0..count { _ = player.choose([], [only]) }

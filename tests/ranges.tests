@@ -1,9 +1,8 @@
 // Checks the setting that refuses wild rewards.
-import bandit { Bandit, Option, RewardRange, Settings, one_hot }
+import bandit { Bandit, RewardRange, Settings }
 import bytes
 import json
-
-const a = Option { name: "a", features: one_hot(0, 2) }
+import ./shared/offers { a }
 
 // Decisions 0 and 1 are waiting.
 fn with_range(lowest: F64, highest: F64) -> Bandit {

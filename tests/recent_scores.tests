@@ -1,9 +1,8 @@
 // Checks the scores that count each decision by its freshness.
-import bandit { Bandit, Lottery, Option, Probability, Score, Settings, Unreported, one_hot }
+import bandit { Bandit, Lottery, Option, Probability, Score, Settings, Unreported }
 import random
+import ./shared/offers { a, b, only }
 
-const a = Option { name: "a", features: one_hot(0, 2) }
-const b = Option { name: "b", features: one_hot(1, 2) }
 const exploring = Settings { situation_size: 0, option_size: 2, exploration: Probability(1, 1) }
 
 fn lottery(tickets: [Int]) -> Lottery { Lottery.of(copy tickets) else panic("bad tickets") }
@@ -81,15 +80,14 @@ test "an average weight that's too small for an F64 is 0, and the score is still
 
 test "decisions of freshness 0 are counted, but aren't evidence" {
   var player = Bandit(Settings { situation_size: 0, option_size: 0 }, 1)
-  only = [Option { name: "a", features: [] }]
   expect player.score_recent((_, _) => "a") fails :no_evidence
-  for _ in 0..2 { _ = player.choose([], only) }
+  for _ in 0..2 { _ = player.choose([], [only]) }
   player.report(0, 6.0)
   player.fade(0.0)
   player.report(1, 6.0)
   expect player.score_recent((_, _) => "a") fails :no_evidence
 
-  player.report(player.choose([], only).id, 4.0)
+  player.report(player.choose([], [only]).id, 4.0)
   expect player.score_recent((_, _) => "a") == Score {
     mean: 4.0,
     standard_error: none,

@@ -1,12 +1,11 @@
 // Checks that ids stay safe when a bandit is restored from a save that's out of date.
-import bandit { Bandit, Option, Settings, one_hot }
+import bandit { Bandit, Option, Settings }
 import bytes
 import json
 import random
+import ./shared/offers { a, b }
 
 const settings = Settings { situation_size: 0, option_size: 2 }
-const a = Option { name: "a", features: one_hot(0, 2) }
-const b = Option { name: "b", features: one_hot(1, 2) }
 
 // Starts again after a crash, as the README says to.
 fn restart(saved: Str, now: Int) -> Bandit {

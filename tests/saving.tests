@@ -1,18 +1,15 @@
-import bandit { Bandit, Decision, Option, Settings, one_hot }
+import bandit { Bandit, Decision, Option, Settings }
 import bytes
 import codec
 import json
 import random
-
-fn pair() -> List<Option> {
-  [Option { name: "a", features: one_hot(0, 2) }, Option { name: "b", features: one_hot(1, 2) }]
-}
+import ./shared/offers { only, pair }
 
 // Every third decision is left waiting for its reward.
 fn play(edit player: Bandit, rounds: Size) {
   var world = random.new(player.next_id)
   for _ in 0..rounds {
-    choice = player.choose([world.normal()], pair())
+    choice = player.choose([world.normal()], pair)
     if choice.id % 3 != 2 { player.report(choice.id, world.normal()) }
   }
 }
@@ -121,7 +118,7 @@ test "a bandit with the most extreme numbers that it accepts still reads back" {
   regularization = each(5e-324, 1.0, F64.max_value())
   var original = Bandit(Settings { situation_size: 1, option_size: 2, regularization }, 1)
   if regularization >= 1.0 {
-    choice = original.choose([-1e4 * regularization.sqrt()], pair())
+    choice = original.choose([-1e4 * regularization.sqrt()], pair)
     original.report(choice.id, F64.max_value())
   }
 
@@ -135,8 +132,8 @@ test "a saved bandit that runs out of ids refuses to choose, and still takes rew
   last = Int.max_value() - 1
   saved = json.encode(played(0)).replace(`"next_id":0`, "\"next_id\":{last}")
   var player = json.decode<Bandit>(saved)
-  expect player.choose([0.5], pair()).id == last
-  expect player.choose([0.5], pair()) fails :overflow
+  expect player.choose([0.5], pair).id == last
+  expect player.choose([0.5], pair) fails :overflow
   expect player.report(last, 1.0) succeeds
 }
 
@@ -217,18 +214,17 @@ test "a save with a feature that's over the limit still reads, learns and scores
   var player = each(json.try_decode<Bandit>(large_json), bytes.try_decode<Bandit>(large_bytes))
     else panic("it didn't read back")
 
-  only = [Option { name: "a", features: [] }]
   expect player.report(0, 1.0) succeeds
   expect bandit.score(player.log, (_, _) => "a").mean == 1.0
-  expect player.choose([1e8], only) fails :too_large
-  expect player.choose([1.0], only).id == 1
+  expect player.choose([1e8], [only]) fails :too_large
+  expect player.choose([1.0], [only]).id == 1
 }
 
 // Features this large soon make the model keep extra digits.
 fn play_large(edit player: Bandit, rounds: Size) {
   var world = random.new(player.next_id)
   for round in 0..rounds {
-    player.report(player.choose([1e4 * world.float()], pair()).id, world.float())
+    player.report(player.choose([1e4 * world.float()], pair).id, world.float())
     if round % 10 == 0 { player.fade(0.999) }
   }
 

@@ -1,12 +1,11 @@
 // Checks that workers which start from one save can have their logs scored together.
-import bandit { Bandit, Decision, Option, Probability, Settings, one_hot }
+import bandit { Bandit, Decision, Probability, Settings }
 import bytes
 import json
+import ./shared/offers { a, b }
 
 const settings = Settings { situation_size: 0, option_size: 2 }
 const exploring = Settings { ..settings, exploration: Probability(1, 1) }
-const a = Option { name: "a", features: one_hot(0, 2) }
-const b = Option { name: "b", features: one_hot(1, 2) }
 
 // Starts a worker, as the README says to.
 fn start(saved: Str, worker: Int) -> Bandit {
