@@ -2,15 +2,12 @@ import json
 import math
 import random
 import ./plain { Sample }
+import ./tests/shared/helpers { chances }
 import ./tests/shared/offers { pair }
 
 fn option(name: Str, features: [F64]) -> Option { Option { name, features: copy features } }
 
 const small = Settings { situation_size: 1, option_size: 2 }
-
-fn chances(lottery: Lottery) -> Text {
-  List.filled_by(lottery.tickets.size, at => "{lottery.probability(at)}").join(" ")
-}
 
 expect one_hot(1, 3) == [0.0, 1.0, 0.0]
 

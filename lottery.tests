@@ -1,9 +1,7 @@
-fn Lottery.probabilities(self) -> Text {
-  List.filled_by(@tickets.size, at => "{@probability(at)}").join(" ")
-}
+import ./tests/shared/helpers { chances }
 
-expect Lottery.of([2, 0, 6])?.probabilities() == "1/4 0/1 3/4"
-expect Lottery.even(3).probabilities() == "1/3 1/3 1/3"
+expect Lottery.of([2, 0, 6]).map(chances) == "1/4 0/1 3/4"
+expect chances(Lottery.even(3)) == "1/3 1/3 1/3"
 
 test "counts that aren't probabilities are refused" {
   expect Lottery.of([]) is none
@@ -14,11 +12,11 @@ test "counts that aren't probabilities are refused" {
 
 test "the favored options share what exploration leaves" {
   tenth = Probability(1, 10)
-  expect Lottery.favoring([false, true, false], tenth)?.probabilities() == "1/30 14/15 1/30"
-  expect Lottery.favoring([true, true, false], tenth)?.probabilities() == "29/60 29/60 1/30"
-  expect Lottery.favoring([true], tenth)?.probabilities() == "1/1"
-  expect Lottery.favoring([false, true], Probability(0, 1))?.probabilities() == "0/1 1/1"
-  expect Lottery.favoring([false, true], Probability(1, 1))?.probabilities() == "1/2 1/2"
+  expect Lottery.favoring([false, true, false], tenth).map(chances) == "1/30 14/15 1/30"
+  expect Lottery.favoring([true, true, false], tenth).map(chances) == "29/60 29/60 1/30"
+  expect Lottery.favoring([true], tenth).map(chances) == "1/1"
+  expect Lottery.favoring([false, true], Probability(0, 1)).map(chances) == "0/1 1/1"
+  expect Lottery.favoring([false, true], Probability(1, 1)).map(chances) == "1/2 1/2"
 }
 
 expect Lottery.favoring([true, false], Probability(1, Int.max_value())) is none

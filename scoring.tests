@@ -1,8 +1,7 @@
 import random
 import ./bandit { Bandit, Probability, Settings, score, score_random }
+import ./tests/shared/helpers { Undecided, lottery }
 import ./tests/shared/offers { numbered }
-
-fn lottery(tickets: [Int]) -> Lottery { Lottery.of(copy tickets) else panic("bad tickets") }
 
 fn logged(id: Int, tickets: [Int], chosen: Int, reward: F64?) -> Decision {
   require 0 <= chosen < tickets.size, tickets[chosen] > 0, (reward else 0.0).is_finite()
@@ -154,8 +153,6 @@ test "huge rewards that cancel don't swallow a small one" {
   log = [logged(0, [1], 0, huge), logged(1, [1], 0, 3.0), logged(2, [1], 0, -huge)]
   expect score(log, (_, _) => "0").mean == 1.0
 }
-
-data Undecided {}
 
 test "a policy's own failure is passed on" {
   expect score([logged(0, [1], 0, 1.0)], (_, _) => fail Undecided {}) fails Undecided {}

@@ -1,8 +1,8 @@
 // Checks that freshness survives saving, and that a save can't make anything fresher than 1.
 import bandit { Bandit, Settings }
-import bytes
 import codec
 import json
+import ./shared/helpers { read_back, read_each }
 import ./shared/offers { a, b }
 
 // Decision 0 has a freshness of 0.25, and decision 1000 of 0.5.
@@ -21,11 +21,7 @@ fn faded_twice(is_prompt: Bool) -> Bandit {
 test "a late reward is as stale as its decision, across a skip and a save" {
   is_prompt = each(false, true)
   original = faded_twice(is_prompt)
-  var player = each(
-    json.try_decode<Bandit>(json.encode(original)),
-    bytes.try_decode<Bandit>(bytes.encode(original)),
-  ) else panic("it didn't read back")
-
+  var player = read_back(original)
   expect json.encode(player) == json.encode(original)
   expect player.freshness(0) == 0.25 and player.freshness(1000) == 0.5
   expect player.freshness(500) is none
@@ -109,9 +105,7 @@ const unfaded_base64 =
 
 test "a save from before there were fades reads as never faded, and can be faded" {
   unfaded_bytes = codec.from_base64(unfaded_base64) else panic("it's base64")
-  var player = each(json.try_decode<Bandit>(unfaded_json), bytes.try_decode<Bandit>(unfaded_bytes))
-    else panic("it didn't read back")
-
+  var player = read_each(unfaded_json, unfaded_bytes)
   player.fade(1.0)
   expect json.encode(player) == unfaded_json
   expect player.fresh_rewards() == 2.0 and player.freshness(2) == 1.0

@@ -2,24 +2,12 @@
 import bandit { Bandit, Option, Settings }
 import json
 import random
+import ./shared/helpers { chances, decide, expect_estimate, exploring, no_features }
 import ./shared/offers { numbered, only }
 
-const no_features = Settings { situation_size: 0, option_size: 0 }
-
-fn with_decisions(count: Size) -> Bandit {
-  var player = Bandit(no_features, 1)
-  for _ in 0..count { _ = player.choose([], [only]) }
-  player
-}
-
-fn expect_estimate(player: Bandit, expected: F64, variance: F64) {
-  estimate = player.estimates([], [only])[0]
-  expect estimate.expected.is_near(expected, 1e-12)
-  expect estimate.uncertainty.is_near(variance.sqrt(), 1e-12)
-}
-
 test "a fade shows at once, and covers removed decisions too" {
-  var player = with_decisions(2)
+  var player = Bandit(no_features, 1)
+  decide(edit player, 2)
   for id in 0..2 { player.report(id, 6.0) }
   expect_estimate(player, 4.0, 1.0 / 3.0)
 
@@ -40,7 +28,8 @@ test "a fade shows at once, and covers removed decisions too" {
 }
 
 test "a decision of freshness 0 takes its reward as usual, and teaches nothing" {
-  var player = with_decisions(2)
+  var player = Bandit(no_features, 1)
+  decide(edit player, 2)
   player.report(0, 6.0)
   player.fade(each(0.0, -0.0))
   new = Bandit(no_features, 1).estimates([], [only])
@@ -61,7 +50,8 @@ test "a decision of freshness 0 takes its reward as usual, and teaches nothing" 
 // Above a half, a plain product would get stuck at one of the smallest F64s.
 test "a freshness that's too small for an F64 is 0, and later decisions still fade" {
   (keep, fades) = each((0.5, 2000), (0.75, 2600), (5e-324, 2))
-  var player = with_decisions(1)
+  var player = Bandit(no_features, 1)
+  decide(edit player, 1)
   player.report(0, 6.0)
   for _ in 0..fades { player.fade(keep) }
   expect player.estimates([], [only]) == Bandit(no_features, 1).estimates([], [only])
@@ -74,7 +64,8 @@ test "a freshness that's too small for an F64 is 0, and later decisions still fa
 }
 
 test "the smallest freshness isn't lost" {
-  var player = with_decisions(1)
+  var player = Bandit(no_features, 1)
+  decide(edit player, 1)
   player.fade(5e-324)
   player.report(0, 1e300)
   expect player.freshness(0) == 5e-324 and player.fresh_rewards() == 5e-324
@@ -87,9 +78,7 @@ test "the options that haven't been tried still tie after fades" {
   player.report(player.choose([1.0, 0.0], options[..1]).id, 0.0)
   for _ in 0..10 { player.fade(0.9) }
 
-  lottery = player.lottery([0.1, 0.3], options)
-  expect List.filled_by(5, at => "{lottery.probability(at)}").join(" ")
-    == "1/100 99/400 99/400 99/400 99/400"
+  expect chances(player.lottery([0.1, 0.3], options)) == "1/100 99/400 99/400 99/400 99/400"
 }
 
 // Both weights are near the largest F64. The fade leaves only the direction with many rewards, and
@@ -135,8 +124,7 @@ test "however it's faded, no option is more uncertain than to a new bandit" (see
 }
 
 test "a fade leaves the log and the draws to come alone" {
-  settings = Settings { situation_size: 0, option_size: 2, exploration: bandit.Probability(1, 1) }
-  var steady = Bandit(settings, 1), fader = Bandit(settings, 1)
+  var steady = Bandit(exploring, 1), fader = Bandit(exploring, 1)
   for _ in 0..50 {
     logged = json.encode(fader.log)
     fader.fade(0.9)

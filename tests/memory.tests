@@ -1,12 +1,13 @@
 // Checks that memory goes by what's held. A test fails if its isolated work goes over its limit.
 import bandit { Bandit, Decision, Settings }
 import tasks
+import ./shared/helpers { no_features }
 import ./shared/offers { only }
 
 // Keeps the last `window` decisions in the bandit, and collects the rest as they're handed over.
 // Returns how many decisions there are in all.
 fn archive(decisions: Int, window: Int, batch: Int) -> Int {
-  var player = Bandit(Settings { situation_size: 0, option_size: 0 }, 1)
+  var player = Bandit(no_features, 1)
   var batches = List<List<Decision>>()
   for round in 0..decisions {
     _ = player.choose([], [only])
@@ -35,7 +36,7 @@ test "memory goes by the number of decisions, however they're removed" (
 
 // Fades many times for each decision, and only keeps the last few decisions.
 fn fade_often(decisions: Int) -> Int {
-  var player = Bandit(Settings { situation_size: 0, option_size: 0 }, 1)
+  var player = Bandit(no_features, 1)
   for _ in 0..decisions {
     player.report(player.choose([], [only]).id, 1.0)
     for _ in 0..4 { player.fade(0.99) }

@@ -1,23 +1,11 @@
 // Checks the call that reports a 0 for the decisions that are still waiting.
-import bandit { Bandit, Probability, RewardRange, Settings }
-import bytes
+import bandit { Bandit, RewardRange, Settings }
 import json
 import random
+import ./shared/helpers { decide, expect_estimate, exploring, lottery, no_features, read_back }
 import ./shared/offers { a, b, only }
 
-const no_features = Settings { situation_size: 0, option_size: 0 }
-
-fn decide(edit player: Bandit, count: Size) {
-  for _ in 0..count { _ = player.choose([], [only]) }
-}
-
 fn rewards(player: Bandit) -> List<F64?> { player.log.map(entry => entry.reward) }
-
-fn expect_estimate(player: Bandit, expected: F64, variance: F64) {
-  estimate = player.estimates([], [only])[0]
-  expect estimate.expected.is_near(expected, 1e-12)
-  expect estimate.uncertainty.is_near(variance.sqrt(), 1e-12)
-}
 
 test "only the waiting decisions below the id become misses, and only once" {
   var player = Bandit(no_features, 1)
@@ -58,11 +46,7 @@ test "removed and skipped ids aren't misses, even after a save" {
   _ = original.remove_before(1)
   original.skip_to(100)
   decide(edit original, 2)
-  var player = each(
-    json.try_decode<Bandit>(json.encode(original)),
-    bytes.try_decode<Bandit>(bytes.encode(original)),
-  ) else panic("it didn't read back")
-
+  var player = read_back(original)
   expect player.report_misses(50) == 1
   expect player.report_misses(101) == 1
   expect rewards(player) == [0.0, 0.0, none] and player.rewards_learned() == 2
@@ -87,7 +71,7 @@ test "a miss counts by its decision's freshness" {
 }
 
 test "the scores count a miss like any other reward" {
-  var player = Bandit(Settings { ..no_features, option_size: 2, exploration: Probability(1, 1) }, 2)
+  var player = Bandit(exploring, 2)
   expect List.filled_by(3, _ => player.choose([], [a, b]).name) == ["a", "b", "a"]
   player.report(0, 1.0)
   expect bandit.score(player.log, (_, _) => "a") fails :no_reward(_)
@@ -97,7 +81,7 @@ test "the scores count a miss like any other reward" {
   expect player.report_misses(3) == 2
   expect json.encode(player) == json.encode(by_hand)
 
-  always_a = bandit.Lottery.of([1, 0]) else panic("it has a ticket")
+  always_a = lottery([1, 0])
   score = each(
     bandit.score(player.log, (_, _) => "a"),
     bandit.score_random(player.log, (_, _) => always_a),

@@ -2,6 +2,7 @@
 import bandit { Bandit, RewardRange, Settings }
 import bytes
 import json
+import ./shared/helpers { read_back }
 import ./shared/offers { a }
 
 // Decisions 0 and 1 are waiting.
@@ -42,11 +43,7 @@ test "the range is saved with the bandit" {
   var original = with_range(0.0, 1.0)
   original.report(0, 1.0)
   original.report(1, 0.0)
-  var player = each(
-    json.try_decode<Bandit>(json.encode(original)),
-    bytes.try_decode<Bandit>(bytes.encode(original)),
-  ) else panic("it didn't read back")
-
+  var player = read_back(original)
   expect player.settings == original.settings
   expect player.report(player.choose([], [a]).id, 2.0) fails :out_of_range
 }

@@ -1,23 +1,10 @@
 // Checks the scores that count each decision by its freshness.
 import bandit { Bandit, Lottery, Option, Probability, Score, Settings, Unreported }
 import random
-import ./shared/offers { a, b, only }
-
-const exploring = Settings { situation_size: 0, option_size: 2, exploration: Probability(1, 1) }
-
-fn lottery(tickets: [Int]) -> Lottery { Lottery.of(copy tickets) else panic("bad tickets") }
-
-fn expect_near(found: Score, expected: Score) {
-  expect found.decisions == expected.decisions
-  expect is_near(found.mean, expected.mean)
-  expect is_near(found.normalized_mean, expected.normalized_mean)
-  expect is_near(found.effective_decisions, expected.effective_decisions)
-  expect is_near(found.average_weight, expected.average_weight)
-  expect (found.standard_error is none) == (expected.standard_error is none)
-  expect is_near(found.standard_error else 0.0, expected.standard_error else 0.0)
+import ./shared/helpers {
+  Undecided, expect_score, exploring, for_pair, is_near, lottery, no_features,
 }
-
-fn is_near(found: F64, expected: F64) -> Bool { found.is_near(expected, 1e-12 * expected.abs()) }
+import ./shared/offers { a, b, only }
 
 test "a recent score matches one that's worked out by hand" {
   var player = Bandit(exploring, 2)
@@ -29,7 +16,7 @@ test "a recent score matches one that's worked out by hand" {
 
   player.fade(each(1.0, 1e-200))
   expect bandit.score(player.log, (_, _) => "a").mean == 2.0 / 3.0
-  expect_near(player.score_recent((_, _) => "a"), Score {
+  expect_score(player.score_recent((_, _) => "a"), Score {
     mean: 0.4,
     standard_error: 0.6,
     normalized_mean: 1.0 / 3.0,
@@ -38,7 +25,7 @@ test "a recent score matches one that's worked out by hand" {
     average_weight: 1.2,
   })
 
-  expect_near(player.score_recent_random((_, _) => lottery([1, 3])), Score {
+  expect_score(player.score_recent_random((_, _) => lottery([1, 3])), Score {
     mean: 0.7,
     standard_error: (207.0 / 800.0).sqrt(),
     normalized_mean: 7.0 / 9.0,
@@ -79,7 +66,7 @@ test "an average weight that's too small for an F64 is 0, and the score is still
 }
 
 test "decisions of freshness 0 are counted, but aren't evidence" {
-  var player = Bandit(Settings { situation_size: 0, option_size: 0 }, 1)
+  var player = Bandit(no_features, 1)
   expect player.score_recent((_, _) => "a") fails :no_evidence
   for _ in 0..2 { _ = player.choose([], [only]) }
   player.report(0, 6.0)
@@ -99,7 +86,7 @@ test "decisions of freshness 0 are counted, but aren't evidence" {
 }
 
 test "a decision of freshness 0 can still have a score refused" {
-  var player = Bandit(Settings { situation_size: 0, option_size: 2 }, 1)
+  var player = Bandit(for_pair, 1)
   _ = player.choose([], [b])
   player.fade(0.0)
   player.report(player.choose([], [a]).id, 1.0)
@@ -143,7 +130,7 @@ test "the error is right when one decision has nearly all the freshness" {
 
   q = (1.0 + keep * keep) / (1.0 + keep).powi(2)
   mean = (0.1 + 0.7 * keep) / (1.0 + keep) * unit
-  expect_near(player.score_recent((_, _) => "a"), Score {
+  expect_score(player.score_recent((_, _) => "a"), Score {
     mean,
     standard_error: (q / 2.0).sqrt() * 0.6 * unit,
     normalized_mean: mean,
@@ -165,8 +152,6 @@ test "a policy that only agrees with very stale decisions is still scored by the
   expect is_near(found.mean, 4e100 * keep) and is_near(found.normalized_mean, 2e100)
   expect is_near(found.effective_decisions, 2.0) and is_near(found.average_weight, 2.0 * keep)
 }
-
-data Undecided {}
 
 test "a policy's own failure is passed on" {
   var player = Bandit(exploring, 1)
@@ -244,7 +229,10 @@ test "a recent score is the textbook's" (seed: Int, skips: Bool) {
     // The textbook's own error loses digits when one decision has most of the freshness.
     found = player.score_recent_random((_, _) => lottery(wanted), unreported)
     expected = textbook(rows)
-    expect_near(Score { ..found, standard_error: none }, Score { ..expected, standard_error: none })
+    expect_score(
+      Score { ..found, standard_error: none },
+      Score { ..expected, standard_error: none },
+    )
     expect (found.standard_error else -1.0).is_near(expected.standard_error else -1.0, 1e-9)
     if wanted[1] == 0 {
       expect player.score_recent((_, _) => "a", unreported) == found
@@ -256,7 +244,7 @@ type Exponent = Int where -250 <= it <= 250
 
 test "with no fades, a recent score is the plain one, in any unit" (seed: Int, exponent: Exponent) {
   (player, _) = played(seed, [1.0], 10.0.powi(exponent))
-  expect_near(
+  expect_score(
     player.score_recent_random((_, _) => lottery([1, 3]), :skip),
     bandit.score_random(player.log, (_, _) => lottery([1, 3]), :skip),
   )

@@ -1,27 +1,17 @@
 // Checks that ids stay safe when a bandit is restored from a save that's out of date.
-import bandit { Bandit, Option, Settings }
-import bytes
+import bandit { Bandit, Option }
 import json
 import random
+import ./shared/helpers { for_pair, read_back, restart }
 import ./shared/offers { a, b }
 
-const settings = Settings { situation_size: 0, option_size: 2 }
-
-// Starts again after a crash, as the README says to.
-fn restart(saved: Str, now: Int) -> Bandit {
-  var player = json.decode<Bandit>(saved)
-  player.skip_to(now)
-  player.reseed(now)
-  player
-}
-
 test "a late reward for a decision that a crash lost isn't learned for another" {
-  var player = Bandit(settings, 1)
+  var player = Bandit(for_pair, 1)
   expect player.choose([], [a]).id == 0
   saved = json.encode(player)
   expect player.choose([], [a]).id == 1
 
-  player = restart(saved, now: 1000)
+  player = restart(saved, next_id: 1000, seed: 1000)
   choice = player.choose([], [b])
   expect choice.id == 1000
   expect player.report(1, 1.0) fails :unknown_decision
@@ -36,7 +26,7 @@ test "a late reward for a decision that a crash lost isn't learned for another" 
 
 // Decisions 0 and 1000 have their rewards, and the ids between them were skipped.
 fn skipped_once() -> Bandit {
-  var player = Bandit(settings, 1)
+  var player = Bandit(for_pair, 1)
   _ = player.choose([], [a])
   player.skip_to(1000)
   player.report(player.choose([], [b]).id, 0.0)
@@ -55,11 +45,7 @@ test "a skip that doesn't go forward changes nothing" {
 test "skips survive saving, and a skipped id is unknown until it's removed" {
   var original = skipped_once()
   original.skip_to(1_800_000_000_000_000)
-  var player = each(
-    json.try_decode<Bandit>(json.encode(original)),
-    bytes.try_decode<Bandit>(bytes.encode(original)),
-  ) else panic("it didn't read back")
-
+  var player = read_back(original)
   expect player.choose([], [a]).id == 1_800_000_000_000_000
   expect player.remove_before(500).map(entry => entry.id) == [0]
   expect player.report(each(0, 499), 1.0) fails :removed
@@ -101,7 +87,7 @@ test "a save whose ids don't fit its skips is refused" {
 }
 
 test "skips change neither the choices nor a policy's score" {
-  var steady = Bandit(settings, 1), skipper = Bandit(settings, 1), world = random.new(2)
+  var steady = Bandit(for_pair, 1), skipper = Bandit(for_pair, 1), world = random.new(2)
   for _ in 0..100 {
     skipper.skip_to(skipper.next_id + 7)
     ours = steady.choose([], [a, b])
@@ -123,7 +109,7 @@ type Events = List<Event> where it.size <= 40
 test "whenever it crashes, ids only rise, and a reward reaches only its own decision" (
   events: Events,
 ) {
-  var player = Bandit(settings, 1), saved = json.encode(player), ids = List<Int>()
+  var player = Bandit(for_pair, 1), saved = json.encode(player), ids = List<Int>()
   for time, event in events {
     // Each choice's option is named for the reward that it will get.
     match event {
@@ -141,7 +127,7 @@ test "whenever it crashes, ids only rise, and a reward reaches only its own deci
       }
       :remove_oldest => if player.log.size > 0 { _ = player.remove_before(player.log[0].id + 1) }
       :save => saved = json.encode(player)
-      :crash => player = restart(saved, now: time)
+      :crash => player = restart(saved, next_id: time, seed: time)
     }
 
     for entry in player.log {

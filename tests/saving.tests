@@ -1,8 +1,8 @@
 import bandit { Bandit, Decision, Option, Settings }
-import bytes
 import codec
 import json
 import random
+import ./shared/helpers { read_back, read_each }
 import ./shared/offers { only, pair }
 
 // Every third decision is left waiting for its reward.
@@ -23,11 +23,7 @@ fn played(rounds: Size) -> Bandit {
 test "a bandit that's read back goes on as the original does" {
   var original = played(12)
   _ = original.remove_before(3)
-  var restored = if each(true, false) {
-    json.decode<Bandit>(json.encode(original))
-  } else {
-    bytes.try_decode<Bandit>(bytes.encode(original)) else panic("it didn't read back")
-  }
+  var restored = read_back(original)
 
   expect restored.report(4, 1.0) fails :already_reported
   expect restored.report(2, 1.0) fails :removed
@@ -122,10 +118,7 @@ test "a bandit with the most extreme numbers that it accepts still reads back" {
     original.report(choice.id, F64.max_value())
   }
 
-  saved = json.encode(original)
-  expect json.encode(json.decode<Bandit>(saved)) == saved
-  expect bytes.try_decode<Bandit>(bytes.encode(original)) is some(read)
-    and json.encode(read) == saved
+  expect json.encode(read_back(original)) == json.encode(original)
 }
 
 test "a saved bandit that runs out of ids refuses to choose, and still takes rewards" {
@@ -183,9 +176,7 @@ const older_base64 =
 
 test "an older save still knows which decisions were removed, and takes any reward" {
   older_bytes = codec.from_base64(older_base64) else panic("it's base64")
-  var player = each(json.try_decode<Bandit>(older_json), bytes.try_decode<Bandit>(older_bytes))
-    else panic("it didn't read back")
-
+  var player = read_each(older_json, older_bytes)
   expect player.report(each(0, 1), 1.0) fails :removed
   expect player.report(2, 1.0) fails :already_reported
   expect player.report(4, 1.0) fails :unknown_decision
@@ -211,9 +202,7 @@ const large_base64 =
 
 test "a save with a feature that's over the limit still reads, learns and scores" {
   large_bytes = codec.from_base64(large_base64) else panic("it's base64")
-  var player = each(json.try_decode<Bandit>(large_json), bytes.try_decode<Bandit>(large_bytes))
-    else panic("it didn't read back")
-
+  var player = read_each(large_json, large_bytes)
   expect player.report(0, 1.0) succeeds
   expect bandit.score(player.log, (_, _) => "a").mean == 1.0
   expect player.choose([1e8], [only]) fails :too_large
@@ -235,11 +224,7 @@ test "a save keeps the model's extra digits" {
   var original = played(0)
   play_large(edit original, 200)
   expect json.encode(original).contains(`"lows":[[`)
-  var restored = each(
-    json.try_decode<Bandit>(json.encode(original)),
-    bytes.try_decode<Bandit>(bytes.encode(original)),
-  ) else panic("it didn't read back")
-
+  var restored = read_back(original)
   play_large(edit original, 20)
   play_large(edit restored, 20)
   expect json.encode(restored) == json.encode(original)

@@ -1,8 +1,9 @@
 // Compares the public scoring calls with the textbook formulas, on logs that no bandit need have
 // made. It shares no code with scoring.stet.
-import bandit { Decision, Lottery, Score, ScoreError, Unreported }
+import bandit { Decision, Score, ScoreError, Unreported }
 import json
 import random
+import ./shared/helpers { expect_score, lottery }
 
 // One decision, with the tickets that the log and the policy give to each of its options.
 data Row { id: Int, logged: List<Int>, wanted: List<Int>, chosen: Int, reward: F64? }
@@ -58,24 +59,13 @@ fn share(tickets: [Int], at: Int) -> F64 { F64(tickets[at]) / F64(tickets.sum())
 
 // The rewards in one log all have the same sign. Nothing then cancels, and the tolerance can be
 // relative.
-fn expect_same(found: Outcome, expected: Outcome) {
+fn expect_outcome(found: Outcome, expected: Outcome) {
   (:scored(ours), :scored(theirs)) = (found, expected) else {
     expect found == expected
     return
   }
 
-  expect ours.decisions == theirs.decisions
-  expect ours.mean.is_near(theirs.mean, 1e-12 * theirs.mean.abs())
-  expect ours.normalized_mean.is_near(theirs.normalized_mean, 1e-12 * theirs.normalized_mean.abs())
-  expect ours.effective_decisions.is_near(
-    theirs.effective_decisions,
-    1e-12 * theirs.effective_decisions,
-  )
-  expect ours.average_weight.is_near(theirs.average_weight, 1e-12 * theirs.average_weight)
-  expect (ours.standard_error is none) == (theirs.standard_error is none)
-  if ours.standard_error is some(error) and theirs.standard_error is some(plain) {
-    expect error.is_near(plain, 1e-12 * (plain + theirs.mean.abs()))
-  }
+  expect_score(ours, theirs, error_slack: 1e-12 * theirs.mean.abs())
 }
 
 // Scores the policy with `score_random`, and then one that always takes its favorite with `score`.
@@ -83,13 +73,13 @@ fn expect_textbook_scores(rows: [Row], unreported: Unreported) {
   log = List.filled_by(rows.size, at => decision(at, rows[at]))
   by_lottery = Outcome.scored(
     bandit.score_random(log, (situation, _) => {
-      Lottery.of(row_of(rows, situation).wanted) else panic("every row wants something")
+      lottery(row_of(rows, situation).wanted)
     }, unreported)
   ) catch e {
     :refused(e)
   }
 
-  expect_same(by_lottery, textbook(rows, unreported))
+  expect_outcome(by_lottery, textbook(rows, unreported))
 
   by_name = Outcome.scored(
     bandit.score(log, (situation, options) => {
@@ -104,7 +94,7 @@ fn expect_textbook_scores(rows: [Row], unreported: Unreported) {
     wanted: List.filled_by(row.wanted.size, at => if at == favorite(row) { 1 } else { 0 }),
   })
 
-  expect_same(by_name, textbook(certain, unreported))
+  expect_outcome(by_name, textbook(certain, unreported))
 }
 
 fn row_of(rows: [Row], situation: [F64]) -> Row {
@@ -171,7 +161,7 @@ test "a score is the same whatever unit the rewards are in" (seed: Int, exponent
     normalized_mean: scaled.normalized_mean / unit,
   }
 
-  expect_same(:scored(converted), :scored(score_in(1.0, seed)))
+  expect_outcome(:scored(converted), :scored(score_in(1.0, seed)))
 }
 
 // Scores an even choice among the options that had a chance. The seed decides all but the unit.
@@ -179,7 +169,6 @@ fn score_in(unit: F64, seed: Int) -> Score {
   var rng = random.new(seed)
   rows = List.filled_by(rng.between(1, 8), _ => random_row(edit rng, unit, (0.0, 0.0)))
   bandit.score_random(List.filled_by(rows.size, at => decision(at, rows[at])), (situation, _) => {
-    Lottery.of(row_of(rows, situation).logged.map(count => min(count, 1)))
-      else panic("the chosen option had a chance")
+    lottery(row_of(rows, situation).logged.map(count => min(count, 1)))
   })
 }

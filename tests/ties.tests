@@ -1,17 +1,13 @@
 // Checks which options tie for best.
 import bandit { Bandit, Option, Settings }
 import random
+import ./shared/helpers { chances }
 import ./shared/offers { numbered }
-
-fn chances(player: Bandit, situation: [F64], options: [Option]) -> Text {
-  lottery = player.lottery(situation, options)
-  List.filled_by(options.size, at => "{lottery.probability(at)}").join(" ")
-}
 
 const five = Settings { situation_size: 2, option_size: 5 }
 
 test "a new bandit gives one-hot options the same chance" {
-  expect chances(Bandit(five, 1), each([0.4, 0.7], [0.1, 0.4]), numbered(5))
+  expect chances(Bandit(five, 1).lottery(each([0.4, 0.7], [0.1, 0.4]), numbered(5)))
     == "1/5 1/5 1/5 1/5 1/5"
 }
 
@@ -19,7 +15,7 @@ test "the options that haven't been tried still tie" {
   var player = Bandit(five, 1)
   options = numbered(5)
   player.report(player.choose([1.0, 0.0], options[..1]).id, 0.0)
-  expect chances(player, [0.1, 0.3], options) == "1/100 99/400 99/400 99/400 99/400"
+  expect chances(player.lottery([0.1, 0.3], options)) == "1/100 99/400 99/400 99/400 99/400"
 }
 
 type Few = Int where 0 <= it <= 8
@@ -62,8 +58,9 @@ fn taught(reward: F64, optimism: F64 = 0.0) -> Bandit {
 test "an option ties if it's short by at most 1e-12 of its expected reward, in any unit" {
   sign = each(1.0, -1.0)
   player = taught(sign * each(3.0, 3e-200, 3e200))
-  expect chances(player, [], with_features([1.0, 1.0 - sign * each(1e-13, 1.99e-12)])) == "1/2 1/2"
-  expect chances(player, [], with_features([1.0, 1.0 - sign * each(1e-10, 2.01e-12)]))
+  expect chances(player.lottery([], with_features([1.0, 1.0 - sign * each(1e-13, 1.99e-12)])))
+    == "1/2 1/2"
+  expect chances(player.lottery([], with_features([1.0, 1.0 - sign * each(1e-10, 2.01e-12)])))
     == "39/40 1/40"
 }
 
@@ -71,14 +68,14 @@ test "an option ties if it's short by at most 1e-12 of its expected reward, in a
 // it's 3/4 × (x - 1)² nearby, which reaches 4e-12 at 2.309e-6 from 1.
 test "both of an option's figures count toward a tie, even if they cancel" {
   player = taught(-3.0, optimism: 6.0.sqrt())
-  expect chances(player, [], with_features([1.0, 1.0 + 2.3e-6])) == "1/2 1/2"
-  expect chances(player, [], with_features([1.0, 1.0 + 2.32e-6])) == "1/40 39/40"
+  expect chances(player.lottery([], with_features([1.0, 1.0 + 2.3e-6]))) == "1/2 1/2"
+  expect chances(player.lottery([], with_features([1.0, 1.0 + 2.32e-6]))) == "1/40 39/40"
 }
 
 test "each option is compared with the highest alone" {
   options = with_features([1.0, 1.0 - 1.5e-12, 1.0 - 3e-12])
-  expect chances(taught(3.0), [], options) == "59/120 59/120 1/60"
-  expect chances(taught(3.0), [], options.reversed()) == "1/60 59/120 59/120"
+  expect chances(taught(3.0).lottery([], options)) == "59/120 59/120 1/60"
+  expect chances(taught(3.0).lottery([], options.reversed())) == "1/60 59/120 59/120"
 }
 
 test "an option doesn't tie just because its figures are too large to add up" {
@@ -86,5 +83,5 @@ test "an option doesn't tie just because its figures are too large to add up" {
   options = with_features([1.0, 0.0])
   worse = player.estimates([], options)[0]
   expect not (worse.expected.abs() + 1.2e308 * worse.uncertainty).is_finite()
-  expect chances(player, [], options) == "1/40 39/40"
+  expect chances(player.lottery([], options)) == "1/40 39/40"
 }

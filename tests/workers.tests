@@ -1,19 +1,8 @@
 // Checks that workers which start from one save can have their logs scored together.
-import bandit { Bandit, Decision, Probability, Settings }
-import bytes
+import bandit { Bandit, Decision }
 import json
+import ./shared/helpers { exploring, for_pair, read_back, restart }
 import ./shared/offers { a, b }
-
-const settings = Settings { situation_size: 0, option_size: 2 }
-const exploring = Settings { ..settings, exploration: Probability(1, 1) }
-
-// Starts a worker, as the README says to.
-fn start(saved: Str, worker: Int) -> Bandit {
-  var player = json.decode<Bandit>(saved)
-  player.skip_to(1000 * worker)
-  player.reseed(worker)
-  player
-}
 
 fn reward(name: Str) -> F64 {
   if name == "a" { 1.0 } else { 0.5 }
@@ -21,7 +10,7 @@ fn reward(name: Str) -> F64 {
 
 test "a thousand workers' logs give an option that's rarely chosen its true score" {
   set_time_limit(120s)
-  var original = Bandit(settings, 1)
+  var original = Bandit(for_pair, 1)
   for _ in 0..100 {
     for option in [a, b] {
       original.report(original.choose([], [option]).id, reward(option.name))
@@ -32,7 +21,7 @@ test "a thousand workers' logs give an option that's rarely chosen its true scor
   saved = json.encode(original)
   var log = List<Decision>()
   for worker in 1..=1000 {
-    var player = start(saved, worker)
+    var player = restart(saved, next_id: 1000 * worker, seed: worker)
     for _ in 0..20 {
       choice = player.choose([], [a, b])
       player.report(choice.id, reward(choice.name))
@@ -50,7 +39,7 @@ test "whatever the save, workers choose as often as their logs say" (seed: Int, 
   saved = json.encode(original)
   var wins = [0; 3]
   for worker in 1..=64 {
-    var player = start(saved, worker)
+    var player = restart(saved, next_id: 1000 * worker, seed: worker)
     for edit count in wins { count += player.choose([], [a, b]).position }
   }
 
@@ -70,12 +59,7 @@ test "a reseed changes the choices to come, and a save keeps them" {
   expect original.log == before.log
   expect original.estimates([], [a, b]) == before.estimates([], [a, b])
 
-  var player = each(
-    some(original),
-    json.try_decode<Bandit>(json.encode(original)),
-    bytes.try_decode<Bandit>(bytes.encode(original)),
-  ) else panic("it didn't read back")
-
+  var player = each(original, read_back(original))
   expect choices(edit player, 5) == "ababb"
   expect player.log[3..].map(entry => entry.id) == [3, 4, 5, 6, 7]
 }
