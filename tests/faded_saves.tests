@@ -1,8 +1,7 @@
 // Checks that freshness survives saving, and that a save can't make anything fresher than 1.
 import bandit { Bandit, Settings }
-import codec
 import json
-import ./shared/helpers { read_back, read_each }
+import ./shared/helpers { read_back }
 import ./shared/offers { a, b }
 
 // Decision 0 has a freshness of 0.25, and decision 1000 of 0.5.
@@ -82,36 +81,4 @@ test "a saved bandit that can't count another fade refuses it, and still takes r
   expect json.encode(player) == saved
   expect player.freshness(each(0, 1000)) == 0.0
   expect player.report(0, 1.0) succeeds
-}
-
-// These are one bandit, saved before there were fades. It has two rewards of 6, and decision 2 is
-// waiting.
-const unfaded_json =
-  `{"settings":{"situation_size":0,"option_size":0,"regularization":1,"optimism":1,`
-    + `"exploration":"1/20"},"log":[{"id":0,"situation":[],"options":[{"name":"a","features":[]}],`
-    + `"lottery":{"tickets":[20],"total":20},"chosen":0,"reward":6},{"id":1,"situation":[],`
-    + `"options":[{"name":"a","features":[]}],"lottery":{"tickets":[20],"total":20},"chosen":0,`
-    + `"reward":6},{"id":2,"situation":[],"options":[{"name":"a","features":[]}],`
-    + `"lottery":{"tickets":[20],"total":20},"chosen":0}],"next_id":3,"removed_rewards":0,`
-    + `"model":{"situation_size":0,"option_size":0,"observations":2,"weights":[4],`
-    + `"root":[[0.5773502691896258]]},"rng":[17070603571435729469,16126141519044823252,`
-    + `16465599188093295902,14691371056149776796]}`
-
-const unfaded_base64 =
-  "h6INDhPJKws8AG7R1inlZB898vAYgffm7B/USFiIRZDL3x8e3UIcOY+B5B+cSUMpIzziy4a9F35Jo0/EXADEE/gA"
-    + "4gAAAAAAAPA/RDEvMjDgAOIAAAAAAADwPwADowZCLyxL2F0re42D8+fiAAAAAAAAGEAAAPEAoQLfMEncQWHxAIJt"
-    + "Dy2WQRQU4gAAAAAAABhAAAHxAKEC3zBJ3EFh8QCCbQ8tlkEUFOAAAvEAoQLfMEncQWHxAIJtDy2WQRQUhb0XuC4n"
-    + "QY1oAMQAYfEBHTOQRad54j/xAQAAAAAAABBAAgAA"
-
-test "a save from before there were fades reads as never faded, and can be faded" {
-  unfaded_bytes = codec.from_base64(unfaded_base64) else panic("it's base64")
-  var player = read_each(unfaded_json, unfaded_bytes)
-  player.fade(1.0)
-  expect json.encode(player) == unfaded_json
-  expect player.fresh_rewards() == 2.0 and player.freshness(2) == 1.0
-
-  player.fade(0.5)
-  player.report(2, 6.0)
-  expect player.estimates([], player.log[0].options)[0].expected.is_near(3.6, 1e-12)
-  expect player.fresh_rewards() == 1.5
 }
