@@ -2,22 +2,16 @@
 // just because tests check those. This shows that a built program's readers check them too, in both
 // formats.
 import bandit { Bandit, Settings }
-import bytes
-import json
+import ../tests/shared/damage { reads_when_edited }
 import ../tests/shared/offers { only }
 
-data Misread { format: Text, item: F64 }
+data Misread { item: F64, reads_as_json: Bool, reads_as_bytes: Bool }
 
 // Puts `item` in place of `original` in each kind of save.
 fn check_edit(player: Bandit, original: F64, item: F64, is_sound: Bool) {
-  as_json = json.encode(player).replace(json.encode(original), json.encode(item))
-  if (json.try_decode<Bandit>(as_json) is not none) != is_sound {
-    fail Misread { format: "JSON", item }
-  }
-
-  as_bytes = bytes.encode(player).replace(original.bits().le_bytes(), item.bits().le_bytes())
-  if (bytes.try_decode<Bandit>(as_bytes) is not none) != is_sound {
-    fail Misread { format: "bytes", item }
+  (reads_as_json, reads_as_bytes) = reads_when_edited(player, original, item)
+  if reads_as_json != is_sound or reads_as_bytes != is_sound {
+    fail Misread { item, reads_as_json, reads_as_bytes }
   }
 }
 

@@ -94,7 +94,8 @@ test "the scores count a miss like any other reward" {
   expect of_a.expected.is_near(5.0 / 13.0, 1e-12) and of_b.expected.is_near(1.0 / 13.0, 1e-12)
 }
 
-fn with_range(lowest: F64, highest: F64) -> Bandit {
+// Decision 0 has the highest reward of this range, and decisions 1 and 2 are waiting.
+fn rewarded_once(lowest: F64, highest: F64) -> Bandit {
   var player = Bandit(Settings { ..no_features, reward_range: RewardRange { lowest, highest } }, 1)
   decide(edit player, 3)
   player.report(0, highest)
@@ -103,7 +104,7 @@ fn with_range(lowest: F64, highest: F64) -> Bandit {
 
 test "a range that leaves out 0 refuses misses, if there are any" {
   (lowest, highest) = each((1.0, 5.0), (-5.0, -1.0), (5e-324, 1.0), (-1.0, -5e-324))
-  var player = with_range(lowest, highest)
+  var player = rewarded_once(lowest, highest)
   player.fade(each(1.0, 0.0))
   saved = json.encode(player)
   expect player.report_misses(each(2, 3)) fails :out_of_range
@@ -113,7 +114,7 @@ test "a range that leaves out 0 refuses misses, if there are any" {
 
 test "a range that ends at 0 takes misses" {
   (lowest, highest) = each((0.0, 1.0), (-1.0, 0.0), (-1.0, -0.0), (0.0, 0.0))
-  var player = with_range(lowest, highest)
+  var player = rewarded_once(lowest, highest)
   expect player.report_misses(3) == 2
 }
 

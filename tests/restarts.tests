@@ -4,6 +4,7 @@ import json
 import random
 import ./shared/helpers { for_pair, read_back, restart }
 import ./shared/offers { a, b }
+import ./shared/samples { skipped_once }
 
 test "a late reward for a decision that a crash lost isn't learned for another" {
   var player = Bandit(for_pair, 1)
@@ -22,16 +23,6 @@ test "a late reward for a decision that a crash lost isn't learned for another" 
   estimates = player.estimates([], [a, b])
   expect player.rewards_learned() == 2
   expect estimates[0].expected.is_near(0.625, 1e-15) and estimates[1].expected.is_near(0.125, 1e-15)
-}
-
-// Decisions 0 and 1000 have their rewards, and the ids between them were skipped.
-fn skipped_once() -> Bandit {
-  var player = Bandit(for_pair, 1)
-  _ = player.choose([], [a])
-  player.skip_to(1000)
-  player.report(player.choose([], [b]).id, 0.0)
-  player.report(0, 1.0)
-  player
 }
 
 test "a skip that doesn't go forward changes nothing" {
@@ -68,22 +59,6 @@ test "a skip to the largest Int leaves no ids, and waiting decisions still take 
   expect player.choose([], [a]) fails :overflow
   expect player.report(waiting.id, 1.0) succeeds
   expect player.remove_before(Int.max_value()).size == 3
-}
-
-test "a save whose ids don't fit its skips is refused" {
-  saved = json.encode(skipped_once())
-  (sound, broken) = each(
-    (`"id":1000`, `"id":0`),
-    (`"id":1000`, `"id":1001`),
-    (`"id":0`, `"id":-1`),
-    (`"skipped_ids":999`, `"skipped_ids":998`),
-    (`"skipped_ids":999`, `"skipped_ids":1000`),
-    (`"skipped_ids":999`, `"skipped_ids":-9223372036854775808`),
-    (`"next_id":1001`, `"next_id":-9223372036854775808`),
-  )
-
-  expect saved.contains(sound)
-  expect json.try_decode<Bandit>(saved.replace(sound, broken)) is none
 }
 
 test "skips change neither the choices nor a policy's score" {

@@ -1,23 +1,9 @@
+// Checks that what's saved reads back as it was.
 import bandit { Bandit, Decision, Settings }
 import json
-import random
 import ./shared/helpers { read_back }
-import ./shared/offers { pair }
-
-// Every third decision is left waiting for its reward.
-fn play(edit player: Bandit, rounds: Size) {
-  var world = random.new(player.next_id)
-  for _ in 0..rounds {
-    choice = player.choose([world.normal()], pair)
-    if choice.id % 3 != 2 { player.report(choice.id, world.normal()) }
-  }
-}
-
-fn played(rounds: Size) -> Bandit {
-  var player = Bandit(Settings { situation_size: 1, option_size: 2 }, 1)
-  play(edit player, rounds)
-  player
-}
+import ./shared/offers { a, b, pair }
+import ./shared/samples { faded_twice, play, play_large, played, record }
 
 test "a bandit that's read back goes on as the original does" {
   var original = played(12)
@@ -33,80 +19,10 @@ test "a bandit that's read back goes on as the original does" {
   expect json.encode(restored) == json.encode(original)
 }
 
-const record = `{"id":7,"situation":[0.5],"options":[{"name":"a","features":[1]},`
-  + `{"name":"b","features":[2]}],"lottery":{"tickets":[0,40],"total":40},"chosen":1,"reward":2.5}`
-
 test "a logged decision is one line of JSON" {
   entry = json.decode<Decision>(record)
   expect entry.option().name == "b" and entry.reward == 2.5
   expect json.encode(entry) == record
-}
-
-test "a record that breaks the log's rules is refused" {
-  (sound, broken) = each(
-    (`"total":40`, `"total":41`),
-    ("[0,40]", "[-1,41]"),
-    ("[0,40]", "[0,39,1]"),
-    (`"chosen":1`, `"chosen":0`),
-    (`"chosen":1`, `"chosen":2`),
-    (`"name":"b"`, `"name":"a"`),
-  )
-
-  expect json.try_decode<Decision>(record.replace(sound, broken)) is none
-}
-
-const non_numbers: List<Text> = [`"NaN"`, `"Infinity"`, `"-Infinity"`]
-
-test "a record with a NaN or an infinity is refused" {
-  (sound, pattern) = each(("[0.5]", "[?]"), ("[1]", "[?]"), ("[2]", "[?]"), ("2.5", "?"))
-  expect json.try_decode<Decision>(record.replace(sound, pattern.replace("?", "3"))) is not none
-
-  odd = non_numbers[each(0..non_numbers.size)]
-  expect json.try_decode<F64>(odd) is some(number) and not number.is_finite()
-  expect json.try_decode<Decision>(record.replace(sound, pattern.replace("?", odd))) is none
-}
-
-test "a saved bandit that breaks its rules is refused" {
-  saved = json.encode(played(3))
-  (sound, broken) = each(
-    (`"reward":`, `"ignored":`),  // These decisions could then be learned from again.
-    (`"next_id":3`, `"next_id":2`),
-    (`"regularization":1`, `"regularization":0`),
-    (`"exploration":"1/20"`, `"exploration":"21/20"`),
-    (`"option_size":2`, `"option_size":3`),
-    (`"root":[[`, `"root":[[0,`),
-  )
-
-  expect saved.contains(sound)
-  expect json.try_decode<Bandit>(saved.replace(sound, broken)) is none
-}
-
-// Puts other text in place of the number that starts at `start`.
-fn with_number(saved: Str, start: Int, number: Str) -> Text {
-  size = saved[start..].find_in(ascii_set(",]}")) else panic("a number is inside something")
-  "{saved[..start]}{number}{saved[start + size..]}"
-}
-
-test "a saved bandit with a NaN or an infinity in place of any of its numbers is refused" {
-  saved = json.encode(played(3))
-  odd = non_numbers[each(0..non_numbers.size)]
-  var tried = 0
-  for at in 1..saved.size {
-    if ":[,".has(saved[at - 1]) and (saved[at].is_digit() or saved[at] == '-') {
-      expect json.try_decode<Bandit>(with_number(saved, at, odd)) is none
-      tried += 1
-    }
-  }
-
-  // The weights, the root, the situations, the options' features and the rewards are among them.
-  expect tried > 6 + 21 + 3 + 12 + 2
-}
-
-test "a saved bandit whose root could overflow is refused" {
-  saved = json.encode(played(3))
-  start = (saved.find_bytes(`"root":[[`) else panic("it has a root")) + `"root":[[`.size
-  expect json.try_decode<Bandit>(with_number(saved, start, "0.5")) is not none
-  expect json.try_decode<Bandit>(with_number(saved, start, "1.7e308")) is none
 }
 
 test "a bandit with the most extreme numbers that it accepts still reads back" {
@@ -120,26 +36,6 @@ test "a bandit with the most extreme numbers that it accepts still reads back" {
   expect json.encode(read_back(original)) == json.encode(original)
 }
 
-test "a saved bandit that runs out of ids refuses to choose, and still takes rewards" {
-  last = Int.max_value() - 1
-  saved = json.encode(played(0)).replace(`"next_id":0`, "\"next_id\":{last}")
-  var player = json.decode<Bandit>(saved)
-  expect player.choose([0.5], pair).id == last
-  expect player.choose([0.5], pair) fails :overflow
-  expect player.report(last, 1.0) succeeds
-}
-
-// Features this large soon make the model keep extra digits.
-fn play_large(edit player: Bandit, rounds: Size) {
-  var world = random.new(player.next_id)
-  for round in 0..rounds {
-    player.report(player.choose([1e4 * world.float()], pair).id, world.float())
-    if round % 10 == 0 { player.fade(0.999) }
-  }
-
-  _ = player.remove_before(player.next_id)
-}
-
 test "a save keeps the model's extra digits" {
   var original = played(0)
   play_large(edit original, 200)
@@ -150,13 +46,21 @@ test "a save keeps the model's extra digits" {
   expect json.encode(restored) == json.encode(original)
 }
 
-test "a save whose extra digits are damaged is refused" {
-  var player = played(0)
-  play_large(edit player, 200)
-  saved = json.encode(player)
-  start = (saved.find_bytes(`"lows":[[`) else panic("it has lows")) + `"lows":[[`.size
-  expect json.try_decode<Bandit>(with_number(saved, start, "0")) is not none
-  for damage in non_numbers + ["1.7e308", "0,0", "0],[0"] {
-    expect json.try_decode<Bandit>(with_number(saved, start, damage)) is none
+test "a late reward is as stale as its decision, across a skip and a save" {
+  is_prompt = each(false, true)
+  original = faded_twice(is_prompt)
+  var player = read_back(original)
+  expect json.encode(player) == json.encode(original)
+  expect player.freshness(0) == 0.25 and player.freshness(1000) == 0.5
+  expect player.freshness(500) is none
+  if not is_prompt {
+    player.report(1000, 4.0)
+    player.report(0, 8.0)
   }
+
+  [of_a, of_b] = player.estimates([], [a, b]) else panic("there are two")
+  expect of_a.expected.is_near(120.0 / 59.0, 1e-12) and of_b.expected.is_near(108.0 / 59.0, 1e-12)
+  expect of_a.uncertainty.is_near((44.0 / 59.0).sqrt(), 1e-12)
+  expect of_b.uncertainty.is_near((38.0 / 59.0).sqrt(), 1e-12)
+  expect player.fresh_rewards() == 0.75
 }
