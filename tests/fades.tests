@@ -2,7 +2,7 @@
 import bandit { Bandit, Option, Settings }
 import json
 import random
-import ./shared/helpers { chances, decide, expect_estimate, exploring, no_features }
+import ./shared/helpers { decide, expect_estimate, exploring, no_features }
 import ./shared/offers { numbered, only }
 
 test "a fade shows at once, and covers removed decisions too" {
@@ -70,15 +70,6 @@ test "the smallest freshness isn't lost" {
   player.report(0, 1e300)
   expect player.freshness(0) == 5e-324 and player.fresh_rewards() == 5e-324
   expect (player.estimates([], [only])[0].expected / (1e300 * 5e-324)).is_near(1.0, 1e-12)
-}
-
-test "the options that haven't been tried still tie after fades" {
-  var player = Bandit(Settings { situation_size: 2, option_size: 5 }, 1)
-  options = numbered(5)
-  player.report(player.choose([1.0, 0.0], options[..1]).id, 0.0)
-  for _ in 0..10 { player.fade(0.9) }
-
-  expect chances(player.lottery([0.1, 0.3], options)) == "1/100 99/400 99/400 99/400 99/400"
 }
 
 // Both weights are near the largest F64. The fade leaves only the direction with many rewards, and

@@ -2,7 +2,9 @@
 import bandit { Bandit, RewardRange, Settings }
 import json
 import random
-import ./shared/helpers { decide, expect_estimate, exploring, lottery, no_features, read_back }
+import ./shared/helpers {
+  decide, expect_estimate, exploring, lottery, no_features, read_back, small,
+}
 import ./shared/offers { a, b, only }
 
 fn rewards(player: Bandit) -> List<F64?> { player.log.map(entry => entry.reward) }
@@ -142,7 +144,7 @@ test "if one miss would overflow the fit, none is reported" {
 // The order and the freshness show in the rounding, so the saves have to match to the last bit.
 test "it's the same as reporting each 0 by hand, oldest first" (seed: Int) {
   var world = random.new(seed)
-  var player = Bandit(Settings { situation_size: 1, option_size: 2 }, seed)
+  var player = Bandit(small, seed)
   for _ in 0..60 {
     id = player.next_id - world.between(-1, 8)
     match world.below(12) {

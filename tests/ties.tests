@@ -18,6 +18,15 @@ test "the options that haven't been tried still tie" {
   expect chances(player.lottery([0.1, 0.3], options)) == "1/100 99/400 99/400 99/400 99/400"
 }
 
+test "the options that haven't been tried still tie after fades" {
+  var player = Bandit(five, 1)
+  options = numbered(5)
+  player.report(player.choose([1.0, 0.0], options[..1]).id, 0.0)
+  for _ in 0..10 { player.fade(0.9) }
+
+  expect chances(player.lottery([0.1, 0.3], options)) == "1/100 99/400 99/400 99/400 99/400"
+}
+
 type Few = Int where 0 <= it <= 8
 type Exponent = Int where -100 <= it <= 100
 

@@ -5,6 +5,7 @@ import json
 import ./offers { only }
 
 pub const no_features = Settings { situation_size: 0, option_size: 0 }
+pub const small = Settings { situation_size: 1, option_size: 2 }
 pub const for_pair = Settings { situation_size: 0, option_size: 2 }
 pub const exploring = Settings { ..for_pair, exploration: Probability(1, 1) }
 

@@ -13,3 +13,5 @@ pub const pair: List<Option> = [a, b]
 pub fn numbered(size: Size) -> List<Option> {
   List.filled_by(size, at => Option { name: "{at}", features: one_hot(at, size) })
 }
+
+pub fn option(name: Str, features: [F64]) -> Option { Option { name, features: copy features } }

@@ -1,7 +1,7 @@
 // Bandits with a history, and one record, which the tests use both whole and damaged.
 import bandit { Bandit, RewardRange, Settings }
 import random
-import ./helpers { for_pair }
+import ./helpers { for_pair, small }
 import ./offers { a, b, pair }
 
 // Every third decision is left waiting for its reward.
@@ -14,7 +14,7 @@ pub fn play(edit player: Bandit, rounds: Size) {
 }
 
 pub fn played(rounds: Size) -> Bandit {
-  var player = Bandit(Settings { situation_size: 1, option_size: 2 }, 1)
+  var player = Bandit(small, 1)
   play(edit player, rounds)
   player
 }
