@@ -189,7 +189,8 @@ pub type Bandit {
   claim every pub method { identical(@settings, old @settings) }
 
 // A bandit that's saved and read back goes on exactly as it would have. Its JSON only has
-// `skipped_ids` if there are some, and `fading` once it has been faded.
+// `skipped_ids` if there are some, `fading` once it has been faded, `kept_at_choices` if a logged
+// decision came after a fade, and the model's `lows` while it has wide rows.
 pub Bandit is Json {
   is_saved = true
   omits_defaults = true

@@ -132,11 +132,15 @@ test "it agrees with the textbook fit after every fade and every stale reward" (
   }
 }
 
+// Requests were once accepted up to this many times √regularization. An old save's waiting
+// decisions can still be that large, and their rewards still reach the model.
+const old_max_scale = 1e12
+
 // After one reward for terms x, it expects reward × keep × x·x / (1 + keep × x·x) of them.
 test "a hard fade leaves a huge reward its exact share, and not its rounding" {
   keep = each(0.5, 1e-10, 1e-17, 1e-30, 1e-200, 5e-324)
   reward = each(1e100, -F64.max_value() / 2.0)
-  x = each(1.0, 1e4, 1e12)
+  x = each(1.0, 1e4, old_max_scale)
   var model = Model(1, 1, 1.0)
   expect model.learn([x], [1.0], reward)
   expect model.fade(keep, 1.0)
@@ -155,10 +159,10 @@ test "fading keeps the model finite, and R no larger than it started" (
 ) {
   var rng = random.new(seed)
   regularization = 10.0.powi(rng.between(-24, 300))
-  limit = 1e12 * regularization.sqrt()
+  old_limit = old_max_scale * regularization.sqrt()
   var model = Model(1, 1, regularization)
   for _ in 0..30 {
-    x = wild(edit rng).clamp(-limit, limit)
+    x = wild(edit rng).clamp(-old_limit, old_limit)
     if has_wide_rows { model.widen_some(edit rng) }
     _ = model.learn(
       [x],

@@ -47,7 +47,7 @@ test "the fit is the textbook's for a wide model" {
 }
 
 // With no features, the fit is the rewards' sum over their count plus the regularization.
-test "old rewards never fade, and the uncertainty goes on shrinking" {
+test "with no fades, old rewards count in full, and the uncertainty goes on shrinking" {
   var player = Bandit(Settings { situation_size: 0, option_size: 0, regularization: 4.0 }, 1)
   for round in 0..50_000 {
     player.report(player.choose([], [only]).id, if round < 100 { 1000.0 } else { 1.0 })

@@ -163,7 +163,8 @@ test "a policy's own failure is passed on" {
 // A scored decision's freshness, weight and reward.
 data Row { freshness: F64, weight: F64, reward: F64 }
 
-// The ticket's formulas, as they're written. It shares no code with scoring.stet.
+// The README's formulas for a recent score, as they're written. It shares no code with
+// scoring.stet.
 fn textbook(rows: [Row]) -> Score {
   var total = 0.0, q = 0.0, mean = 0.0, weights = 0.0, squared_weights = 0.0, variance = 0.0
   for row in rows { total += row.freshness }

@@ -3,7 +3,7 @@ import bandit { Bandit, Probability, RequestError, Settings }
 import json
 import random
 import ./shared/helpers { small }
-import ./shared/offers { option, pair }
+import ./shared/offers { numbered, option, pair }
 
 test "a request that makes no sense is refused, with the reason" {
   player = Bandit(small, 1)
@@ -24,6 +24,20 @@ test "features that would swamp the fit with rounding are refused" {
   expect player.lottery([-2e4], pair) fails :too_large
   expect player.lottery([200.0], [option("a", [0.0, 100.0])]) fails :too_large
   _ = Bandit(Settings { ..small, regularization: 4.0 }, 1).lottery([-2e4], pair)
+}
+
+// When these were accepted, long runs of them ended with estimates that were far off.
+test "the requests that once spoiled the fit are refused" {
+  (x, regularization) = each(
+    (1e8, 1.0),    // A size in bytes.
+    (1.8e9, 1.0),  // A time in seconds.
+    (0.5e12, 1.0),
+    (0.125, 1e-15),
+    (0.5, 1e-22),
+  )
+
+  var player = Bandit(Settings { situation_size: 1, option_size: 3, regularization }, 3)
+  expect player.choose([x], numbered(3)[..each(1, 3)]) fails :too_large
 }
 
 // Each regularization is given with the limit that the README states for it.
