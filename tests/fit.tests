@@ -1,8 +1,10 @@
 // Checks the fit through the public calls, at sizes and scales where a shortcut would show.
 import bandit { Bandit, Option, Settings }
+import json
 import random
 import ../plain { Sample }
-import ./shared/offers { only }
+import ./shared/helpers { small }
+import ./shared/offers { only, pair }
 
 // Returns a situation and two options.
 fn request(edit rng: random.Rng, settings: Settings, scale: F64) -> (List<F64>, List<Option>) {
@@ -57,4 +59,45 @@ test "with no fades, old rewards count in full, and the uncertainty goes on shri
   estimate = player.estimates([], [only])[0]
   expect estimate.expected.is_near((100_000.0 + 49_900.0) / 50_004.0, 1e-10)
   expect estimate.uncertainty.is_near(1.0 / 50_004.0.sqrt(), 1e-13)
+}
+
+// Its situations are large enough that the model widens rows while it learns the misses.
+fn widened() -> Bandit {
+  var player = Bandit(small, 1)
+  for round in 0..200 {
+    choice = player.choose([F64(round % 5) * 2500.0], [pair[round % 2]])
+    if round % 4 == 0 { player.report(choice.id, 1.0) }
+  }
+
+  expect player.report_misses(200) == 150
+  player
+}
+
+fn expect_pair_at_5000(player: Bandit, expected: [F64; 2], uncertainty: F64) {
+  for at, estimate in player.estimates([5000.0], pair) {
+    expect estimate.expected.is_near(expected[at], 1e-6)
+    expect estimate.uncertainty.is_near(uncertainty, 1e-6)
+  }
+}
+
+fn has_wide_rows(player: Bandit) -> Bool { json.encode(player).contains(`"lows"`) }
+
+test "misses can widen the model's rows" {
+  player = widened()
+  expect_pair_at_5000(player, [0.496748, 0.001602], uncertainty: 0.099674)
+  expect has_wide_rows(player)
+}
+
+test "a hard fade makes the rows narrow again" {
+  var player = widened()
+  player.fade(0.0001)
+  expect_pair_at_5000(player, [0.334435, 0.000549], uncertainty: 8.178443)
+  expect not has_wide_rows(player)
+}
+
+test "a fade by 0 leaves nothing of wide rows" {
+  var player = widened()
+  player.fade(0.0)
+  expect player.estimates([5000.0], pair) == Bandit(small, 1).estimates([5000.0], pair)
+  expect not has_wide_rows(player)
 }

@@ -114,3 +114,13 @@ test "a save with a feature that's over the limit still reads, learns and scores
   expect player.choose([1e8], [only]) fails :too_large
   expect player.choose([1.0], [only]).id == 1
 }
+
+test "a waiting decision that's over the limit can be a miss, and can be faded away" {
+  var player = read_old(v4_before_lower_limit_json, v4_before_lower_limit_base64)
+  expect player.report_misses(1) == 1 and player.decision(0)?.reward == 0.0
+  estimate = player.estimates([1.0], [only])[0]
+  expect estimate.expected == 0.0 and estimate.uncertainty.is_near(1.0, 1e-6)
+
+  player.fade(0.0)
+  expect player.estimates([1.0], [only])[0].uncertainty.is_near(1.414214, 1e-6)
+}

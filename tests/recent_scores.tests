@@ -111,6 +111,21 @@ test "a decision of freshness 0 can still have a score refused" {
   expect filling.mean == 1.0 and filling.decisions == 2
 }
 
+test "a missing reward is refused before a lack of fresh evidence, and that before a NaN" {
+  var player = Bandit(exploring, 2)
+  expect player.choose([], [a, b]).name == "a"
+  player.fade(0.0)
+  expect player.choose([], [a, b]).name == "b"
+  player.report(1, 1.0)
+  expect bandit.score(player.log, (_, _) => "a") fails :no_reward(0)
+  expect player.score_recent((_, _) => "a") fails :no_reward(0)
+
+  filled = bandit.score(player.log, (_, _) => "a", :count_as(1.0))
+  expect filled.mean == 1.0 and filled.standard_error == 1.0
+  expect bandit.score(player.log, (_, _) => "a", :count_as(F64.nan())) fails :not_finite
+  expect player.score_recent((_, _) => "a", :count_as(each(1.0, F64.nan()))) fails :no_evidence
+}
+
 test "a policy with probabilities is refused for a stale option that had no chance" {
   var player = Bandit(Settings { ..exploring, exploration: Probability(0, 1) }, 1)
   _ = player.choose([], [a, Option { name: "far", features: [0.0, 3.0] }])

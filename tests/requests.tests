@@ -1,9 +1,9 @@
 // Checks which requests are refused, and why.
-import bandit { Bandit, Probability, RequestError, Settings }
+import bandit { Bandit, Probability, Settings }
 import json
 import random
-import ./shared/helpers { small }
-import ./shared/offers { numbered, option, pair }
+import ./shared/helpers { no_features, small }
+import ./shared/offers { a, numbered, only, option, pair }
 
 test "a request that makes no sense is refused, with the reason" {
   player = Bandit(small, 1)
@@ -15,6 +15,15 @@ test "a request that makes no sense is refused, with the reason" {
   bad = each(F64.nan(), F64.infinity(), -F64.infinity())
   expect player.lottery([bad], pair) fails :not_finite
   expect player.lottery([1.0], pair + [option("c", [0.0, bad])]) fails :not_finite
+}
+
+test "a request with several faults is refused for the first that's checked" {
+  var player = Bandit(small, 1)
+  expect player.choose([], []) fails :wrong_situation_size(1, 0)
+  expect player.choose([1e8], []) fails :no_options
+  expect player.choose([1e8], [a, a, option("c", [1.0])]) fails :wrong_option_size("c", 2, 1)
+  expect player.choose([1e8], [a, a]) fails :repeated_name("a")
+  expect player.choose([F64.nan()], [option("a", [1e8, 0.0])]) fails :not_finite
 }
 
 test "features that would swamp the fit with rounding are refused" {
@@ -118,4 +127,13 @@ test "settings that overflow are refused and not rounded" {
   expect Bandit(Settings { ..small, exploration }, 1).lottery([1.0], pair) fails :too_many_tickets
 }
 
-expect "{RequestError.wrong_option_size("c", 2, 1)}" == "option c has 1 feature, and needs 2"
+test "a regularization that's too small for the uncertainty to fit is refused" {
+  var player = Bandit(Settings { ..no_features, regularization: 1e-320 }, 1)
+  saved = json.encode(player)
+  expect player.choose([], [only]) fails :overflow
+  expect json.encode(player) == saved
+
+  player = Bandit(Settings { ..no_features, regularization: 1e-300 }, 1)
+  choice = player.choose([], [only])
+  expect choice.id == 0 and choice.probability == Probability(1, 1)
+}

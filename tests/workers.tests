@@ -71,3 +71,11 @@ test "after a reseed, the draws are a new bandit's, for any seed" (first: i128, 
   player.reseed(second)
   expect choices(edit player, 20) == choices(edit new, 20)
 }
+
+test "only a seed's low 64 bits count" {
+  seed = each(i128(2), (i128(1) << 64) + 2)
+  var new = Bandit(exploring, seed), reseeded = Bandit(exploring, 1)
+  reseeded.reseed(seed)
+  expect choices(edit new, 8) == "ababbaba"
+  expect choices(edit reseeded, 8) == "ababbaba"
+}
