@@ -146,8 +146,8 @@ pub fn Model.learn(
   situation: [F64],
   option: [F64],
   reward: F64,
-  freshness: F64 = 1.0,
-  regularization: F64 = 1.0,
+  freshness: F64,
+  regularization: F64,
 ) -> Bool {
   require situation.size == @situation_size, option.size == @option_size
   claim @situation_size == old @situation_size and @option_size == old @option_size

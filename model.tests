@@ -4,7 +4,7 @@ import ./plain { Sample }
 test "one reward moves the fit as far as it does by hand" {
   var model = Model(0, 0, 4.0)
   expect model.outlook([]).estimate([]) == Estimate { expected: 0.0, uncertainty: 0.5 }
-  expect model.learn([], [], 10.0, regularization: 4.0)
+  expect model.learn([], [], 10.0, freshness: 1.0, regularization: 4.0)
   estimate = model.outlook([]).estimate([])
   expect estimate.expected.is_near(10.0 / 5.0, 1e-15)
   expect estimate.uncertainty.is_near((1.0 / 5.0).sqrt(), 1e-15)
@@ -39,7 +39,7 @@ test "it agrees with the textbook fit after every reward" {
 
     reward = 5.0 * rng.normal()
     if has_wide_rows { model.widen_some(edit rng) }
-    expect model.learn(situation, option, reward, regularization: regularization)
+    expect model.learn(situation, option, reward, freshness: 1.0, regularization: regularization)
     samples.push(Sample { situation, option, reward })
   }
 }
@@ -49,8 +49,8 @@ test "it stays accurate with a feature in the billions, beside redundant ones" {
   var rng = random.new(3), model = Model(1, 2, 1e-6)
   for _ in 0..5000 {
     bytes = 4e9 * rng.float()
-    expect model.learn([bytes], [1.0, 0.0], 1.0 + bytes / 1e9, regularization: 1e-6)
-    expect model.learn([bytes], [0.0, 1.0], 5.0 - bytes / 1e9, regularization: 1e-6)
+    expect model.learn([bytes], [1.0, 0.0], 1.0 + bytes / 1e9, freshness: 1.0, regularization: 1e-6)
+    expect model.learn([bytes], [0.0, 1.0], 5.0 - bytes / 1e9, freshness: 1.0, regularization: 1e-6)
   }
 
   outlook = model.outlook([3e9])
@@ -63,15 +63,15 @@ test "it stays accurate with a feature in the billions, beside redundant ones" {
 
 test "an update that would overflow changes nothing" {
   var model = Model(1, 0, 1.0)
-  expect model.learn([1.0], [], F64.max_value())
+  expect model.learn([1.0], [], F64.max_value(), freshness: 1.0, regularization: 1.0)
   before = model
-  expect not model.learn([1.0], [], -F64.max_value())
-  expect not model.learn([1e200], [], 1.0)
+  expect not model.learn([1.0], [], -F64.max_value(), freshness: 1.0, regularization: 1.0)
+  expect not model.learn([1e200], [], 1.0, freshness: 1.0, regularization: 1.0)
   expect model == before
 
   // Here only the variance overflows, and the reward would be accepted but not learned from.
   var fresh = Model(1, 0, 1.0)
-  expect not fresh.learn([1e200], [], 1.0)
+  expect not fresh.learn([1e200], [], 1.0, freshness: 1.0, regularization: 1.0)
 }
 
 // Any finite size, with the extremes as common as the middle.
@@ -142,7 +142,7 @@ test "a hard fade leaves a huge reward its exact share, and not its rounding" {
   reward = each(1e100, -F64.max_value() / 2.0)
   x = each(1.0, 1e4, old_max_scale)
   var model = Model(1, 1, 1.0)
-  expect model.learn([x], [1.0], reward)
+  expect model.learn([x], [1.0], reward, freshness: 1.0, regularization: 1.0)
   expect model.fade(keep, 1.0)
 
   squares = 2.0 + 2.0 * x * x
@@ -191,9 +191,9 @@ test "fading doesn't move an uncertainty that's at its limit" {
 test "a feature that's no longer seen fades without leaving subnormal numbers" {
   var model = Model(0, 2, 1.0)
   if each(false, true) { model.lows = [[0.0, 0.0], [0.0, 0.0, 0.0]] }
-  expect model.learn([], [0.0, 1.0], 1.0)
+  expect model.learn([], [0.0, 1.0], 1.0, freshness: 1.0, regularization: 1.0)
   for _ in 0..3000 {
-    expect model.learn([], [1.0, 0.0], 1.0)
+    expect model.learn([], [1.0, 0.0], 1.0, freshness: 1.0, regularization: 1.0)
     expect model.fade(0.75, 1.0)
     numbers = model.weights + model.root.join([]) + model.lows.join([])
     expect numbers.all(number => number == 0.0 or number.abs() >= F64.smallest_normal())
@@ -207,7 +207,7 @@ test "rows are widened from the first that's redundant, and only once rounding c
   var model = Model(1, 2, 1.0)
   for round in 0..rounds {
     option = if round % 2 == 0 { [1.0, 0.0] } else { [0.0, 1.0] }
-    expect model.learn([x * F64(round % 5) / 4.0], option, 1.0)
+    expect model.learn([x * F64(round % 5) / 4.0], option, 1.0, freshness: 1.0, regularization: 1.0)
   }
 
   expect model.lows.size == wide_rows
@@ -222,6 +222,6 @@ test "with wide rows, a large weight doesn't lose small changes" {
   for edit row in model.root[1..] { row[0] = 1e-14 }
 
   situation = List.filled(39, 1.0)
-  expect model.learn(situation, [], 1000.0 + 41.0)
+  expect model.learn(situation, [], 1000.0 + 41.0, freshness: 1.0, regularization: 1.0)
   expect model.weights[0].is_near(1001.0 + 39e-14, 12e-14)
 }
