@@ -16,6 +16,7 @@ import bytes { Bytes }
 import json { Json }
 import math
 import ./scaling
+import ./triangle { add_scaled, dot_overlap, is_triangular, lines_up }
 import ./wide
 
 // Memory runs out long before this limit, where the model would take a petabyte.
@@ -53,29 +54,21 @@ pub type Model {
   lows: List<List<F64>> = [],
 }
   claim @weights.size == (@situation_size + 1) * (@option_size + 1) and @root.size == @weights.size
-  claim every at, row in @root { row.size == at + 1 }
+  claim is_triangular(@root)
   claim lines_up(@lows, @root)
   claim every weight in @weights { weight.is_finite() }
 
-  // R starts below 1e162, whatever the regularization, and its columns never get longer than they
-  // started. The prover can't follow that through `hypot`. A reader checks this claim like the
-  // others, and the bound keeps out a damaged R that's finite now, but that a rotation could
-  // overflow.
+  // The prover can't follow R's size through `hypot`. A reader checks these claims like the others.
   tested claim every row in @root {
-    every item in row { item.abs() <= 1e200 }
+    every item in row { item.abs() <= triangle.max_item }
   }
 
   tested claim every row in @lows {
-    every item in row { item.abs() <= 1e200 }
+    every item in row { item.abs() <= triangle.max_item }
   }
 
 pub Model is Json { omits_defaults = true }
 pub Model is Bytes
-
-// Whether these are the right sizes to be the low parts of the last rows of R.
-spec fn lines_up(lows: [List<F64>], root: [List<F64>]) -> Bool {
-  lows.size <= root.size and every at, row in lows { row.size == root.size - lows.size + at + 1 }
-}
 
 pub fn Model.new(
   situation_size: FeatureCount,
@@ -159,43 +152,82 @@ pub fn Model.learn(
     return true
   }
 
+  // Scaling the terms and the reward by √freshness scales their squared error by the freshness.
   scale = freshness.sqrt()
-  var terms = products(with_constant(option), with_constant(situation), (x, y) => x * y)
-  wide_spread = @wide_spread(situation, option, terms)
-  for edit term in terms { term *= scale }
+  terms = products(option, situation, (x, y) => x * y * scale)
+  error = scale * reward - math.dot(@weights, terms)
+  is_learned = if @lows.is_empty() {
+    @learn_narrow(triangle.narrow_spread(@root, @lows, terms), error)
+  } else {
+    @learn_wide(@wide_spread(situation, option, scale, terms), error)
+  }
 
-  var spread = @root[..@root.size - @lows.size].map(row => dot_overlap(row, terms))
-  for item in wide_spread { spread.push(scale * item) }
-
-  variance = 1.0 + math.dot(spread, spread)
-  step = (scale * reward - math.dot(@weights, terms)) / variance
-
-  // With wide rows, the weights can be large and nearly cancel. So the rows' changes are added up
-  // first, and each weight is only rounded once.
-  var weights = if @lows.is_empty() { copy @weights } else { List.filled(@weights.size, 0.0) }
-  for at, row in @root { add_scaled(edit weights[..row.size], step * spread[at], row) }
-  if not @lows.is_empty() { add_scaled(edit weights, 1.0, @weights) }
-  if not variance.is_finite() or not weights.all(weight => weight.is_finite()) { return false }
-
-  @weights = weights
-  var carried = List.filled(spread.size, 0.0)
-  _ = shrink(edit @root, edit @lows, spread, edit carried)
+  if not is_learned { return false }
   @observations += 1
   @widen(terms, regularization)
   true
 }
 
-// Multiplies each wide row by the terms, with neither the products nor the terms rounded.
-fn Model.wide_spread(self, situation: [F64], option: [F64], terms: [F64]) -> List<F64> {
-  require situation.size == @situation_size, option.size == @option_size, terms.size == @root.size
-  claim result.size == @lows.size
+// Learns from a prediction's error, given spread = R·x for its terms x, if no row is wide.
+fn Model.learn_narrow(edit self, spread: [F64], error: F64) -> Bool {
+  require spread.size == @root.size
+  claim identical(self, Model { ..old self, weights: @weights, root: @root })
+  claim result or identical(self, old self)
 
-  if @lows.is_empty() { return [] }
-  term_lows = products(with_constant(option), with_constant(situation), wide.low_of_product)
-  List.filled_by(@lows.size, at => {
-    size = @lows[at].size
-    wide.dot(@root[size - 1], @lows[at], terms[..size], term_lows[..size])
-  })
+  step = step_for(error, spread) else return false
+  var weights = copy @weights
+  triangle.add_rows(edit weights, @root, step, spread)
+  if not are_finite(weights) { return false }
+
+  @weights = weights
+  var carried = List.filled(spread.size, 0.0)
+  _ = triangle.shrink(edit @root, spread, edit carried)
+  true
+}
+
+// The same with wide rows, where the weights can be large and nearly cancel. So the rows' changes
+// are added up first, and each weight is only rounded once.
+fn Model.learn_wide(edit self, spread: [F64], error: F64) -> Bool {
+  require spread.size == @root.size
+  claim identical(self, Model { ..old self, weights: @weights, root: @root, lows: @lows })
+  claim result or identical(self, old self)
+
+  step = step_for(error, spread) else return false
+  var changes = List.filled(spread.size, 0.0)
+  triangle.add_rows(edit changes, @root, step, spread)
+  var weights = copy @weights
+  add_scaled(edit weights, 1.0, changes)
+  if not are_finite(weights) { return false }
+
+  @weights = weights
+  var carried = List.filled(spread.size, 0.0)
+  _ = triangle.shrink_wide(edit @root, edit @lows, 0, spread, edit carried)
+  true
+}
+
+// How far the weights move along Rᵀ·spread. It's none if the error's variance overflows.
+fn step_for(error: F64, spread: [F64]) -> F64? {
+  variance = 1.0 + math.dot(spread, spread)
+  if variance.is_finite() { error / variance } else { none }
+}
+
+// Returns R·x for the scaled terms x. A wide row is multiplied by terms that haven't been rounded,
+// and only then scaled.
+fn Model.wide_spread(
+  self,
+  situation: [F64],
+  option: [F64],
+  scale: F64,
+  scaled_terms: [F64],
+) -> List<F64> {
+  require situation.size == @situation_size, option.size == @option_size
+  claim result.size == @root.size
+
+  terms = products(option, situation, (x, y) => x * y)
+  term_lows = products(option, situation, wide.low_of_product)
+  var spread = triangle.narrow_spread(@root, @lows, scaled_terms)
+  for item in triangle.wide_spread(@root, @lows, terms, term_lows) { spread.push(scale * item) }
+  spread
 }
 
 // Widens the rows from the first whose rounding could show in an estimate. A row's last product
@@ -208,14 +240,13 @@ fn Model.widen(edit self, terms: [F64], regularization: F64) {
   // R's first item is 1 / √(regularization + total freshness), so n leaves out what has faded.
   n = min(F64(@observations), @root[0][0].powi(-2))
   buildup = n * n.sqrt()
-  narrow = @root.size - @lows.size
-  for at in 0..narrow {
+  for at in 0..triangle.first_wide(@root, @lows) {
     row = @root[at]
     risk = buildup * (row[at] * terms[at]).abs()
 
     // A row's length is at most 1 / √regularization, so most rows needn't be measured.
     if risk > max_risk and risk * (regularization * math.dot(row, row)).sqrt() > max_risk {
-      @lows = @root[at..narrow].map(later => List.filled(later.size, 0.0)) + @lows
+      triangle.widen(@root, edit @lows, from: at)
       return
     }
   }
@@ -253,13 +284,7 @@ pub fn Model.fade(edit self, keep: F64, regularization: F64) -> Bool {
   lost = (1.0 - keep).sqrt()
   growth = 1.0.hypot(lost / keep.sqrt())
   var root = @root, lows: List<List<F64>> = if keep < hard_keep { [] } else { @lows }
-  narrow = root.size - lows.size
-  for edit row in root[..narrow] {
-    for edit item in row { item *= growth }
-  }
-
-  // A wide row would keep the rounding of `shrink`'s cosine, so it's divided by just that number.
-  for at, edit low in lows { wide.divide(edit root[narrow + at], edit low, 1.0 / growth) }
+  triangle.grow(edit root, edit lows, growth)
 
   // The regularization that it lost is then put back. The weights are scaled for that, since they
   // can grow a lot on the way.
@@ -280,8 +305,8 @@ pub fn Model.fade(edit self, keep: F64, regularization: F64) -> Bool {
   for edit row in root { drop_below(edit row, smallest) }
   for edit row in lows { drop_below(edit row, smallest) }
 
-  if not weights.all(weight => weight.is_finite()) { return false }
-  if not root.all(row => row.all(item => item.abs() <= 1e200)) { return false }
+  if not are_finite(weights) { return false }
+  if not root.all(row => row.all(item => item.abs() <= triangle.max_item)) { return false }
 
   @weights = weights
   @root = root
@@ -323,7 +348,11 @@ fn regularize(
     carried[term] = -1.0 / pull
   }
 
-  length = shrink(edit root[term..], edit lows, spread, edit carried)
+  length = if lows.is_empty() {
+    triangle.shrink(edit root[term..], spread, edit carried)
+  } else {
+    triangle.shrink_wide(edit root, edit lows, term, spread, edit carried)
+  }
 
   // The rest of the carried row is now Rᵀ·spread / length, which is the way that the weights move.
   weight = weights[term] + change[term]
@@ -335,74 +364,16 @@ fn regularize(
   }
 }
 
-// Updates rows of R for new terms x, given their items of spread = R·x. Each row is rotated against
-// the carried row, by the angle that clears its item of the spread. Rotations keep lengths, so R
-// can't overflow. The angles needn't be wide, since an error in one only mixes whole rows. Returns
-// √(1 + spread·spread).
-fn shrink(
-  edit rows: [List<F64>],
-  edit lows: [List<F64>],
-  spread: [F64],
-  edit carried: [F64],
-) -> F64 {
-  require spread.size == rows.size
-  proved require every row in rows { row.size <= carried.size }
-  proved require every at, row in rows {
-    if lows.get(at + lows.size - rows.size) is some(low) { low.size == row.size }
-  }
+fn are_finite(weights: [F64]) -> Bool { weights.all(weight => weight.is_finite()) }
 
-  claim every at, row in rows { row.size == (old rows)[at].size }
-  claim every at, row in lows { row.size == (old lows)[at].size }
+// Combines each of [1, option…] with each of [1, situation…], in the order of the weights.
+fn products(option: [F64], situation: [F64], times: fn(F64, F64) -> F64) -> List<F64> {
+  require option.size < 1 << 24, situation.size < 1 << 24
+  claim result.size == (option.size + 1) * (situation.size + 1)
 
-  var length = 1.0
-  var carried_lows = List.filled(if lows.is_empty() { 0 } else { carried.size }, 0.0)
-  for at, cleared in spread {
-    new_length = length.hypot(cleared)
-    size = rows[at].size
-    (cosine, sine) = (length / new_length, cleared / new_length)
-    if edit lows.get(at + lows.size - rows.size) is some(low) {
-      wide.rotate(
-        edit rows[at],
-        edit low,
-        edit carried[..size],
-        edit carried_lows[..size],
-        cosine,
-        sine,
-      )
-    } else {
-      rotate(edit rows[at], edit carried[..size], cosine, sine)
-    }
-
-    length = new_length
-  }
-
-  length
-}
-
-simd fn rotate(edit xs: [F64], edit ys: [F64], cosine: F64, sine: F64) {
-  require xs.size == ys.size
-
-  for at in 0..xs.size {
-    (xs[at], ys[at]) = (cosine * xs[at] - sine * ys[at], cosine * ys[at] + sine * xs[at])
-  }
-}
-
-simd fn add_scaled(edit sums: [F64], scale: F64, xs: [F64]) {
-  require sums.size == xs.size
-
-  for at in 0..xs.size { sums[at] += scale * xs[at] }
-}
-
-// The dot product, where the shorter list stands for one that goes on with zeros, as R's rows do.
-inline fn dot_overlap(xs: [F64], ys: [F64]) -> F64 {
-  size = min(xs.size, ys.size)
-  math.dot(xs[..size], ys[..size])
-}
-
-fn products(xs: [F64], ys: [F64], times: fn(F64, F64) -> F64) -> List<F64> {
-  claim result.size == xs.size * ys.size
-
+  (xs, ys) = (with_constant(option), with_constant(situation))
   var all = List<F64>()
+  all.reserve(xs.size * ys.size)
   for x in xs {
     for y in ys { all.push(times(x, y)) }
   }

@@ -12,9 +12,9 @@ test "one reward moves the fit as far as it does by hand" {
 
 // Makes some of the last rows wide, from none to all, which otherwise takes a long run.
 fn Model.widen_some(edit self, edit rng: random.Rng) {
-  narrow = @root.size - @lows.size
+  narrow = triangle.first_wide(@root, @lows)
   first = if rng.chance(0.5) { narrow } else { rng.below(narrow + 1) }
-  @lows = @root[first..narrow].map(row => List.filled(row.size, 0.0)) + @lows
+  triangle.widen(@root, edit @lows, first)
 }
 
 // A third of them are 0, since the model has a shortcut for those.
