@@ -279,34 +279,18 @@ pub fn Model.fade(edit self, keep: F64, regularization: F64) -> Bool {
     return true
   }
 
-  // Dividing R by √keep fades all of A. This way of writing 1 / √keep rounds as `shrink` does, so
-  // that an uncertainty which is already at its limit doesn't creep up when `keep` is near 1.
+  // A hard fade drops the low parts, since `regularize_wide` would leave only rounding.
+  var weights = copy @weights, root = @root
+  var lows: List<List<F64>> = if keep < hard_keep { [] } else { @lows }
+
+  // Dividing R by √keep fades all of A, so the regularization that it lost is then put back. This
+  // way of writing 1 / √keep rounds as `shrink` does, so that an uncertainty which is already at
+  // its limit doesn't creep up when `keep` is near 1.
   lost = (1.0 - keep).sqrt()
-  growth = 1.0.hypot(lost / keep.sqrt())
-  var root = @root, lows: List<List<F64>> = if keep < hard_keep { [] } else { @lows }
-  triangle.grow(edit root, edit lows, growth)
-
-  // The regularization that it lost is then put back. The weights are scaled for that, since they
-  // can grow a lot on the way.
-  var weights = copy @weights
-  exponent = scaling.rescale(edit weights)
-  var change = List.filled(weights.size, 0.0)
-  for term in 0..weights.size {
-    regularize(edit weights, edit change, edit root, edit lows, term, lost * regularization.sqrt())
-  }
-
-  add_scaled(edit weights, 1.0, change)
-  for edit weight in weights { weight = weight.ldexp(exponent) }
-
-  // What's left of a feature that's no longer seen would end up as subnormal numbers, which round
-  // back to themselves and make every call many times slower.
-  drop_below(edit weights, F64.smallest_normal())
-  smallest = negligible / max(1.0, regularization.sqrt())
-  for edit row in root { drop_below(edit row, smallest) }
-  for edit row in lows { drop_below(edit row, smallest) }
-
-  if not are_finite(weights) { return false }
-  if not root.all(row => row.all(item => item.abs() <= triangle.max_item)) { return false }
+  triangle.grow(edit root, edit lows, 1.0.hypot(lost / keep.sqrt()))
+  regularize(edit weights, edit root, edit lows, pull: lost * regularization.sqrt())
+  prune(edit weights, edit root, edit lows, regularization)
+  if not are_finite(weights) or not triangle.is_bounded(root) { return false }
 
   @weights = weights
   @root = root
@@ -314,53 +298,79 @@ pub fn Model.fade(edit self, keep: F64, regularization: F64) -> Bool {
   true
 }
 
-fn drop_below(edit numbers: [F64], smallest: F64) {
-  for edit number in numbers {
-    if number.abs() < smallest { number = 0.0 }
+// Adds pull² to each term's regularization, by learning a reward of 0 for terms that are all 0
+// except that one, which is `pull`.
+fn regularize(edit weights: [F64], edit root: [List<F64>], edit lows: [List<F64>], pull: F64) {
+  proved require weights.size == root.size, is_triangular(root), lines_up(lows, root)
+  claim is_triangular(root) and lines_up(lows, root)
+
+  // The weights can grow a lot on the way.
+  exponent = scaling.rescale(edit weights)
+  if lows.is_empty() {
+    regularize_narrow(edit weights, edit root, pull)
+  } else {
+    regularize_wide(edit weights, edit root, edit lows, pull)
+  }
+
+  for edit weight in weights { weight = weight.ldexp(exponent) }
+}
+
+// Learning in the usual way would find the term's own weight and column of R by subtraction, which
+// leaves nothing but rounding after a hard fade. The rotations turn (spread, 1) into (0, length),
+// so they turn the column (spread / pull, 0) into the same rows as (0, -1 / pull), which needs
+// none.
+fn regularize_narrow(edit weights: [F64], edit root: [List<F64>], pull: F64) {
+  proved require weights.size == root.size, is_triangular(root)
+  claim is_triangular(root)
+
+  for term in 0..weights.size {
+    spread = root[term..].map(row => pull * row[term])
+    for edit row in root[term..] { row[term] = 0.0 }
+    var carried = List.filled(root.size, 0.0)
+    carried[term] = -1.0 / pull
+    length = triangle.shrink(edit root[term..], spread, edit carried)
+
+    // The rest of the carried row is now Rᵀ·spread / length, which is the way that the weights
+    // move.
+    weight = weights[term]
+    add_scaled(edit weights, -weight * (pull / length), carried)
+    weights[term] = weight / length / length
   }
 }
 
-// Adds pull² to one term's regularization, by learning a reward of 0 for terms that are all 0
-// except that one, which is `pull`. Learning it in the usual way would find the term's own weight
-// and column of R by subtraction, which leaves nothing but rounding when `keep` is tiny. With wide
-// rows, the weights' change is added up apart from them, as in `learn`.
-fn regularize(
-  edit weights: [F64],
-  edit change: [F64],
-  edit root: [List<F64>],
-  edit lows: [List<F64>],
-  term: Int,
-  pull: F64,
-) {
-  require 0 <= term < weights.size, weights.size == change.size == root.size
-  proved require every at, row in root { row.size == at + 1 }
-  proved require lines_up(lows, root)
-  claim every at, row in root { row.size == at + 1 }
-  claim lines_up(lows, root)
+// The shortcut above only holds to an F64's digits, so this learns in the usual way. As in
+// `learn_wide`, the changes are added up first, and each weight is only rounded once.
+fn regularize_wide(edit weights: [F64], edit root: [List<F64>], edit lows: [List<F64>], pull: F64) {
+  proved require weights.size == root.size, is_triangular(root), lines_up(lows, root)
+  claim is_triangular(root) and lines_up(lows, root)
 
-  // The rotations turn (spread, 1) into (0, length), so they turn the column (spread / pull, 0)
-  // into the same rows as (0, -1 / pull), which needs no subtraction. That only holds to an F64's
-  // digits, so a model with wide rows does subtract, and a hard fade drops their low parts first.
-  spread = root[term..].map(row => pull * row[term])
-  var carried = List.filled(root.size, 0.0)
-  if lows.is_empty() {
-    for edit row in root[term..] { row[term] = 0.0 }
-    carried[term] = -1.0 / pull
+  var changes = List.filled(weights.size, 0.0)
+  for term in 0..weights.size {
+    spread = root[term..].map(row => pull * row[term])
+    var carried = List.filled(root.size, 0.0)
+    length = triangle.shrink_wide(edit root, edit lows, term, spread, edit carried)
+    weight = weights[term] + changes[term]
+    add_scaled(edit changes, -weight * (pull / length), carried)
   }
 
-  length = if lows.is_empty() {
-    triangle.shrink(edit root[term..], spread, edit carried)
-  } else {
-    triangle.shrink_wide(edit root, edit lows, term, spread, edit carried)
-  }
+  add_scaled(edit weights, 1.0, changes)
+}
 
-  // The rest of the carried row is now Rᵀ·spread / length, which is the way that the weights move.
-  weight = weights[term] + change[term]
-  if lows.is_empty() {
-    add_scaled(edit weights, -weight * (pull / length), carried)
-    weights[term] = weight / length / length
-  } else {
-    add_scaled(edit change, -weight * (pull / length), carried)
+// What's left of a feature that's no longer seen would end up as subnormal numbers, which round
+// back to themselves and make every call many times slower.
+fn prune(edit weights: [F64], edit root: [List<F64>], edit lows: [List<F64>], regularization: F64) {
+  proved require is_triangular(root), lines_up(lows, root)
+  claim is_triangular(root) and lines_up(lows, root)
+
+  drop_below(edit weights, F64.smallest_normal())
+  smallest = negligible / max(1.0, regularization.sqrt())
+  for edit row in root { drop_below(edit row, smallest) }
+  for edit row in lows { drop_below(edit row, smallest) }
+}
+
+fn drop_below(edit numbers: [F64], smallest: F64) {
+  for edit number in numbers {
+    if number.abs() < smallest { number = 0.0 }
   }
 }
 

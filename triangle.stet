@@ -16,6 +16,10 @@ internal spec fn is_triangular(root: [List<F64>]) -> Bool {
   every at, row in root { row.size == at + 1 }
 }
 
+internal fn is_bounded(root: [List<F64>]) -> Bool {
+  root.all(row => row.all(item => item.abs() <= max_item))
+}
+
 // The position of the row that `lows[0]` belongs to, which is also how many rows are narrow.
 internal fn first_wide(root: [List<F64>], lows: [List<F64>]) -> Int { root.size - lows.size }
 
