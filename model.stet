@@ -154,12 +154,13 @@ pub fn Model.learn(
 
   // Scaling the terms and the reward by √freshness scales their squared error by the freshness.
   scale = freshness.sqrt()
-  terms = products(option, situation, (x, y) => x * y * scale)
+  (xs, ys) = (with_constant(option), with_constant(situation))
+  terms = products(xs, ys, (x, y) => x * y * scale)
   error = scale * reward - math.dot(@weights, terms)
   is_learned = if @lows.is_empty() {
     @learn_narrow(triangle.narrow_spread(@root, @lows, terms), error)
   } else {
-    @learn_wide(@wide_spread(situation, option, scale, terms), error)
+    @learn_wide(@wide_spread(xs, ys, scale, terms), error)
   }
 
   if not is_learned { return false }
@@ -211,22 +212,16 @@ fn step_for(error: F64, spread: [F64]) -> F64? {
   if variance.is_finite() { error / variance } else { none }
 }
 
-// Returns R·x for the scaled terms x. A wide row is multiplied by terms that haven't been rounded,
-// and only then scaled.
-fn Model.wide_spread(
-  self,
-  situation: [F64],
-  option: [F64],
-  scale: F64,
-  scaled_terms: [F64],
-) -> List<F64> {
-  require situation.size == @situation_size, option.size == @option_size
+// Returns R·x for the terms x, which are the scaled products of `xs` and `ys`. A wide row is
+// multiplied by products that haven't been rounded, and only then scaled.
+fn Model.wide_spread(self, xs: [F64], ys: [F64], scale: F64, terms: [F64]) -> List<F64> {
+  require xs.size == @option_size + 1, ys.size == @situation_size + 1
   claim result.size == @root.size
 
-  terms = products(option, situation, (x, y) => x * y)
-  term_lows = products(option, situation, wide.low_of_product)
-  var spread = triangle.narrow_spread(@root, @lows, scaled_terms)
-  for item in triangle.wide_spread(@root, @lows, terms, term_lows) { spread.push(scale * item) }
+  highs = products(xs, ys, (x, y) => x * y)
+  lows = products(xs, ys, wide.low_of_product)
+  var spread = triangle.narrow_spread(@root, @lows, terms)
+  for item in triangle.wide_spread(@root, @lows, highs, lows) { spread.push(scale * item) }
   spread
 }
 
@@ -376,12 +371,10 @@ fn drop_below(edit numbers: [F64], smallest: F64) {
 
 fn are_finite(weights: [F64]) -> Bool { weights.all(weight => weight.is_finite()) }
 
-// Combines each of [1, option…] with each of [1, situation…], in the order of the weights.
-fn products(option: [F64], situation: [F64], times: fn(F64, F64) -> F64) -> List<F64> {
-  require option.size < 1 << 24, situation.size < 1 << 24
-  claim result.size == (option.size + 1) * (situation.size + 1)
+fn products(xs: [F64], ys: [F64], times: fn(F64, F64) -> F64) -> List<F64> {
+  require xs.size <= 1 << 24, ys.size <= 1 << 24
+  claim result.size == xs.size * ys.size
 
-  (xs, ys) = (with_constant(option), with_constant(situation))
   var all = List<F64>()
   all.reserve(xs.size * ys.size)
   for x in xs {
