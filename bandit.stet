@@ -13,6 +13,7 @@ import ./model { Model }
 import ./probability
 import ./request
 import ./scoring
+import ./ties
 
 must only panic explicitly
 
@@ -26,9 +27,6 @@ pub type RequestError = request.RequestError
 pub type Score = scoring.Score
 pub type ScoreError = scoring.ScoreError
 pub type Unreported = scoring.Unreported
-
-// An option ties for best if it falls short by no more than this share of its own figures.
-const tie_margin = 1e-12
 
 pub type Regularization = F64 where it > 0.0 and it.is_finite()
 pub type Optimism = F64 where it >= 0.0 and it.is_finite()
@@ -631,12 +629,9 @@ pub spec fn Bandit.is_closed(self, id: Int) -> Bool { 0 <= id < @next_id and not
 
 // Whether there's an option to choose, each has its own name, and the features are usable.
 pub spec fn Bandit.is_valid_request(self, situation: [F64], options: [Option]) -> Bool {
-  options.size > 0
-    and request.have_own_names(options)
-    and situation.size == @settings.situation_size
-    and (every option in options { option.features.size == @settings.option_size })
-    and request.are_finite(situation, options)
-    and request.are_in_scale(situation, options, @settings.regularization)
+  request.is_valid(
+    situation, options, @settings.situation_size, @settings.option_size, @settings.regularization,
+  )
 }
 
 // Returns what the bandit now believes about each option, in the same order.
@@ -646,10 +641,15 @@ pub fn Bandit.estimates(self, situation: [F64], options: [Option]) -> List<Estim
   claim if succeeds { result.all(estimate => estimate.uncertainty >= 0.0) }
   claim @is_valid_request(situation, options) == (succeeds or fails :overflow)
 
-  @check_request(situation, options)
+  request.check(
+    situation, options, @settings.situation_size, @settings.option_size, @settings.regularization,
+  )
   outlook = @model.outlook(situation)
   estimates = options.map(option => outlook.estimate(option.features))
-  if not estimates.all(estimate => @optimistic(estimate).is_finite()) { fail RequestError.overflow }
+  if not estimates.all(estimate => ties.optimistic(estimate, @settings.optimism).is_finite()) {
+    fail RequestError.overflow
+  }
+
   estimates
 }
 
@@ -681,11 +681,7 @@ pub fn Bandit.lottery(self, situation: [F64], options: [Option]) -> Lottery fail
     }
   }
 
-  estimates = @estimates(situation, options)
-  hopes = estimates.map(estimate => @optimistic(estimate))
-  best = find_highest(hopes)
-  is_best = estimates.map(estimate => hopes[best] - @optimistic(estimate) <= @tolerance(estimate))
-  prove is_best[best]
+  is_best = ties.find_best(@estimates(situation, options), @settings.optimism)
   Lottery.favoring(is_best, @settings.exploration) else fail RequestError.too_many_tickets
 }
 
@@ -722,48 +718,6 @@ proof fn ids_outpace_positions(log: [Decision]) {
   claim every j in 0..log.size {
     every i in 0..=j { log[j].id - log[i].id >= j - i }
   }
-}
-
-fn Bandit.optimistic(self, estimate: Estimate) -> F64 {
-  estimate.expected + @settings.optimism * estimate.uncertainty
-}
-
-// How far rounding may leave an optimistic estimate short of one that it should equal. The parts
-// are scaled before they're added, since their sum could overflow, and the option would then always
-// tie.
-fn Bandit.tolerance(self, estimate: Estimate) -> F64 {
-  tie_margin * estimate.expected.abs() + tie_margin * (@settings.optimism * estimate.uncertainty)
-}
-
-fn find_highest(values: [F64]) -> Int {
-  require values.size > 0
-  claim 0 <= result < values.size
-  claim if values.all(value => value.is_finite()) { values.all(value => value <= values[result]) }
-
-  var best = 0
-  for at, value in values {
-    if value > values[best] { best = at }
-  }
-
-  best
-}
-
-fn Bandit.check_request(self, situation: [F64], options: [Option]) {
-  claim succeeds == @is_valid_request(situation, options)
-  claim never fails :overflow
-  claim never fails :too_many_tickets
-
-  if situation.size != @settings.situation_size {
-    fail RequestError.wrong_situation_size(@settings.situation_size, situation.size)
-  }
-
-  if options.is_empty() { fail RequestError.no_options }
-  if options.first_where(option => option.features.size != @settings.option_size) is some(odd) {
-    fail RequestError.wrong_option_size(odd.name, @settings.option_size, odd.features.size)
-  }
-
-  if request.repeated_name(options) is some(name) { fail RequestError.repeated_name(name) }
-  request.check_scale(situation, options, @settings.regularization)
 }
 
 // Estimates the reward for each decision that a policy would have earned on the log's situations.

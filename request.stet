@@ -37,6 +37,21 @@ pub RequestError is Shown {
   }
 }
 
+internal spec fn is_valid(
+  situation: [F64],
+  options: [Option],
+  situation_size: Int,
+  option_size: Int,
+  regularization: F64,
+) -> Bool {
+  options.size > 0
+    and have_own_names(options)
+    and situation.size == situation_size
+    and (every option in options { option.features.size == option_size })
+    and are_finite(situation, options)
+    and are_in_scale(situation, options, regularization)
+}
+
 internal spec fn are_finite(situation: [F64], options: [Option]) -> Bool {
   (every x in situation { x.is_finite() }) and every option in options {
     every y in option.features { y.is_finite() }
@@ -44,7 +59,7 @@ internal spec fn are_finite(situation: [F64], options: [Option]) -> Bool {
 }
 
 // Whether no feature, and no product of a situation's and an option's, is over the README's limit.
-internal spec fn are_in_scale(situation: [F64], options: [Option], regularization: F64) -> Bool {
+spec fn are_in_scale(situation: [F64], options: [Option], regularization: F64) -> Bool {
   every option in options {
     (x, y) = (largest_of(situation), largest_of(option.features))
     limit = 1e4 * regularization.sqrt()
@@ -58,14 +73,39 @@ spec fn largest_of(features: [F64]) -> F64 {
   if last.abs() > before { last.abs() } else { before }
 }
 
-internal spec fn have_own_names(options: [Option]) -> Bool {
+spec fn have_own_names(options: [Option]) -> Bool {
   every i in 0..options.size {
     every j in 0..i { options[i].name != options[j].name }
   }
 }
 
+// Fails with the first fault that it finds.
+internal fn check(
+  situation: [F64],
+  options: [Option],
+  situation_size: Int,
+  option_size: Int,
+  regularization: F64,
+) {
+  claim succeeds == is_valid(situation, options, situation_size, option_size, regularization)
+  claim never fails :overflow
+  claim never fails :too_many_tickets
+
+  if situation.size != situation_size {
+    fail RequestError.wrong_situation_size(situation_size, situation.size)
+  }
+
+  if options.is_empty() { fail RequestError.no_options }
+  if options.first_where(option => option.features.size != option_size) is some(odd) {
+    fail RequestError.wrong_option_size(odd.name, option_size, odd.features.size)
+  }
+
+  if repeated_name(options) is some(name) { fail RequestError.repeated_name(name) }
+  check_scale(situation, options, regularization)
+}
+
 // Fails if a feature isn't finite, or is too large to fit accurately.
-internal fn check_scale(situation: [F64], options: [Option], regularization: F64) {
+fn check_scale(situation: [F64], options: [Option], regularization: F64) {
   claim succeeds
     == (are_finite(situation, options) and are_in_scale(situation, options, regularization))
   claim succeeds or fails :not_finite or fails :too_large
