@@ -66,14 +66,14 @@ pub fn Bandit.report_misses(edit self, before: Int) -> Int fails ReportError {
     invariant model.observations == @model.observations + done and Model.learn.calls.size == done
     invariant identical(fading?.kept, @fading?.kept)
 
-    entry = @log[at]
-    freshness = @freshness_at(at)
-    features = entry.option().features
-    if not model.learn(entry.situation, features, 0.0, freshness, @settings.regularization) {
-      fail :overflow
-    }
-
-    if edit fading is some(faded) { faded.add_reward(freshness) }
+    learn_reward(
+      edit model,
+      edit fading,
+      @log[at],
+      0.0,
+      @freshness_at(at),
+      @settings.regularization,
+    )
   }
 
   @model = model

@@ -82,13 +82,29 @@ pub fn Bandit.report(edit self, id: Int, reward: F64) fails ReportError {
   if entry.reward is not none { fail :already_reported }
   if not reward.is_finite() { fail :not_finite }
   if @settings.is_out_of_range(reward) { fail :out_of_range }
+  learn_reward(edit @model, edit @fading, entry, reward, freshness, @settings.regularization)
+  entry.set_reward(reward)
+}
+
+// Teaches the model a reward for the option that was chosen, and adds it to the fresh rewards. It
+// doesn't log it, so that `report_misses` can try its rewards on copies first.
+fn learn_reward(
+  edit model: Model,
+  edit fading: Fading?,
+  entry: Decision,
+  reward: F64,
+  freshness: F64,
+  regularization: F64,
+) fails ReportError {
+  proved require entry.situation.size == model.situation_size
+  proved require entry.option().features.size == model.option_size
+
   features = entry.option().features
-  if not @model.learn(entry.situation, features, reward, freshness, @settings.regularization) {
+  if not model.learn(entry.situation, features, reward, freshness, regularization) {
     fail :overflow
   }
 
-  entry.set_reward(reward)
-  if edit @fading is some(faded) { faded.add_reward(freshness) }
+  if edit fading is some(faded) { faded.add_reward(freshness) }
 }
 
 // Returns how many rewards the bandit has learned from.
