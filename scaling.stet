@@ -1,4 +1,4 @@
-// Moves a list of numbers to where arithmetic on them neither overflows nor underflows.
+// Moves numbers to where arithmetic on them neither overflows nor underflows.
 
 // A product of three numbers of this size still fits in an F64, and one that's multiplied by the
 // smallest F64 still has all its digits.
@@ -13,4 +13,11 @@ internal fn rescale(edit numbers: [F64]) -> Int {
   for edit number in numbers { number = number.ldexp(target_exponent - exponent) }
 
   exponent - target_exponent
+}
+
+// Returns a power of two near `size`, so that dividing by it doesn't round. It's never subnormal
+// or 0.
+internal fn unit_near(size: F64) -> F64 {
+  (_, exponent) = max(size, F64.smallest_normal()).frexp()
+  0.5.ldexp(exponent)
 }

@@ -140,56 +140,11 @@ internal fn summarize(log: [Decision], all_weights: [F64], unreported: Unreporte
   claim if succeeds { is_finite(result) }
   claim (fails :no_reward(_)) == (unreported is :refuse and log.any(entry => entry.reward is none))
 
-  var weights = List<F64>(), weighted_rewards = List<F64>()
-  for at, entry in log {
-    reward = scored_reward(entry, unreported) else continue
-    weights.push(all_weights[at])
-    weighted_rewards.push(all_weights[at] * reward)
-  }
-
-  total_weight = math.exact_sum(weights)
-  if total_weight == 0.0 { fail ScoreError.no_evidence }
-
-  total = math.exact_sum(weighted_rewards)
-  mean = total / F64(weights.size)
-  standard_error = error_of_mean(weighted_rewards, mean)
-  normalized_mean = total / total_weight
-  if not mean.is_finite() or not normalized_mean.is_finite() { fail ScoreError.not_finite }
-  if standard_error is some(error) and not error.is_finite() { fail ScoreError.not_finite }
-
-  Score {
-    mean,
-    standard_error,
-    normalized_mean,
-    decisions: weights.size,
-    effective_decisions: total_weight * total_weight / math.dot(weights, weights),
-    average_weight: total_weight / F64(weights.size),
-  }
-}
-
-// Returns none if the decision is to be skipped.
-fn scored_reward(entry: Decision, unreported: Unreported) -> F64? {
-  if entry.reward is some(reward) { return reward }
-  match unreported {
-    :refuse => fail ScoreError.no_reward(entry.id)
-    :skip => none
-    :count_as(assumed) => assumed
-  }
-}
-
-fn error_of_mean(terms: [F64], mean: F64) -> F64? {
-  if terms.size < 2 { return none }
-
-  // Squares of the deviations themselves could underflow or overflow, so they're measured in a unit
-  // near the largest. It's a power of two, so that dividing by it doesn't round.
-  var largest = F64.smallest_normal()
-  for term in terms { largest = max(largest, (term - mean).abs()) }
-  (_, exponent) = largest.frexp()
-  unit = 0.5.ldexp(exponent)
-
-  count = F64(terms.size)
-  squares = math.sum_of(terms, term => ((term - mean) / unit).powi(2))
-  unit * (squares / (count - 1.0) / count).sqrt()
+  scored = gather(log, all_weights, unreported)
+  scored.check_evidence()
+  score = plain_score(scored)
+  check_finite(score)
+  score
 }
 
 // Like `summarize`, but each decision counts by its share of the scored decisions' freshness.
@@ -205,55 +160,167 @@ internal fn summarize_recent(
   claim if succeeds { is_finite(result) }
   claim (fails :no_reward(_)) == (unreported is :refuse and log.any(entry => entry.reward is none))
 
-  var shares = List<F64>(), weights = List<F64>(), terms = List<F64>()
-  for at, entry in log {
-    reward = scored_reward(entry, unreported) else continue
-    if freshness[at] == 0.0 { continue }
-    shares.push(freshness[at])
-    weights.push(all_weights[at])
-    terms.push(all_weights[at] * reward)
+  scored = gather(log, all_weights, unreported)
+  (fresh, shares) = scored.without_stale(of_scored(log, freshness, unreported))
+  fresh.check_evidence()
+
+  // A log that the plain score refuses gets no recent score either, whatever the freshness.
+  check_finite(plain_score(scored))
+
+  score = recent_score(fresh, shares, decisions: scored.weights.size)
+  check_finite(score)
+  score
+}
+
+// The decisions that a score is made from.
+type Scored { weights: List<F64>, weighted_rewards: List<F64> }
+  claim @weights.size == @weighted_rewards.size
+
+fn gather(log: [Decision], all_weights: [F64], unreported: Unreported) -> Scored {
+  proved require all_weights.size == log.size
+  claim if succeeds {
+    result.weights.size == log.count(entry => not is_skipped(entry, unreported))
   }
 
-  if weights.all(weight => weight == 0.0) { fail ScoreError.no_evidence }
+  claim succeeds or fails :no_reward(_)
+  claim fails == (unreported is :refuse and log.any(entry => entry.reward is none))
 
-  // The plain score's refusals apply too, whatever the freshness.
-  plain = summarize(log, all_weights, unreported)
+  var weights = with_room(log.size), weighted_rewards = with_room(log.size)
+  for at, entry in log {
+    if is_skipped(entry, unreported) { continue }
+    weighted_rewards.push(all_weights[at] * reward_of(entry, unreported))
+    weights.push(all_weights[at])
+  }
+
+  Scored { weights, weighted_rewards }
+}
+
+fn is_skipped(entry: Decision, unreported: Unreported) -> Bool {
+  unreported is :skip and entry.reward is none
+}
+
+fn reward_of(entry: Decision, unreported: Unreported) -> F64 {
+  if entry.reward is some(reward) { return reward }
+  :count_as(assumed) = unreported else fail ScoreError.no_reward(entry.id)
+  assumed
+}
+
+// Takes a number for each decision, and returns those of the decisions that are scored.
+fn of_scored(log: [Decision], numbers: [F64], unreported: Unreported) -> List<F64> {
+  proved require numbers.size == log.size
+  claim result.size == log.count(entry => not is_skipped(entry, unreported))
+
+  var kept = with_room(log.size)
+  for at, entry in log {
+    if not is_skipped(entry, unreported) { kept.push(numbers[at]) }
+  }
+
+  kept
+}
+
+// Returns the decisions whose freshness is above 0, and that freshness.
+fn Scored.without_stale(self, freshness: [F64]) -> (Scored, List<F64>) {
+  proved require freshness.size == @weights.size
+  claim result.1.size == result.0.weights.size
+
+  size = freshness.size
+  var weights = with_room(size), weighted_rewards = with_room(size), shares = with_room(size)
+  for at, share in freshness {
+    if share == 0.0 { continue }
+    weights.push(@weights[at])
+    weighted_rewards.push(@weighted_rewards[at])
+    shares.push(share)
+  }
+
+  (Scored { weights, weighted_rewards }, shares)
+}
+
+fn with_room(size: Size) -> List<F64> {
+  var numbers = List<F64>()
+  numbers.reserve(size)
+  numbers
+}
+
+fn check_finite(score: Score) {
+  if not score.mean.is_finite() or not score.normalized_mean.is_finite() {
+    fail ScoreError.not_finite
+  }
+
+  if score.standard_error is some(error) and not error.is_finite() { fail ScoreError.not_finite }
+}
+
+fn Scored.check_evidence(self) {
+  if @weights.all(weight => weight == 0.0) { fail ScoreError.no_evidence }
+}
+
+fn plain_score(scored: Scored) -> Score {
+  claim result.decisions == scored.weights.size
+
+  Scored { weights, weighted_rewards } = scored
+  count = F64(weights.size)
+  total = math.exact_sum(weighted_rewards)
+  total_weight = math.exact_sum(weights)
+  Score {
+    mean: total / count,
+    standard_error: error_of_mean(weighted_rewards, total / count),
+    normalized_mean: total / total_weight,
+    decisions: weights.size,
+    effective_decisions: total_weight * total_weight / math.dot(weights, weights),
+    average_weight: total_weight / count,
+  }
+}
+
+fn error_of_mean(weighted_rewards: [F64], mean: F64) -> F64? {
+  if weighted_rewards.size < 2 { return none }
+
+  // Squares of the deviations themselves could underflow or overflow, so they're measured in a unit
+  // near the largest. `scaling.rescale` would need them in a list of their own, which they never
+  // are.
+  var largest = 0.0
+  for reward in weighted_rewards { largest = max(largest, (reward - mean).abs()) }
+  unit = scaling.unit_near(largest)
+
+  count = F64(weighted_rewards.size)
+  squares = math.sum_of(weighted_rewards, reward => ((reward - mean) / unit).powi(2))
+  unit * (squares / (count - 1.0) / count).sqrt()
+}
+
+// Each decision counts by its share, which can be in any unit.
+fn recent_score(take scored: Scored, take shares: List<F64>, decisions: Int) -> Score {
+  require shares.size == scored.weights.size
+  claim result.decisions == decisions
 
   // Freshness and rewards can each be of any size, so their products could underflow or overflow.
   _ = scaling.rescale(edit shares)
-  exponent = scaling.rescale(edit terms)
-  var evidence = List.filled_by(shares.size, at => shares[at] * weights[at])
+  exponent = scaling.rescale(edit scored.weighted_rewards)
+  var evidence = List.filled_by(shares.size, at => shares[at] * scored.weights[at])
 
-  total = math.exact_dot(shares, terms)
+  total = math.exact_dot(shares, scored.weighted_rewards)
   total_share = math.exact_sum(shares)
   total_evidence = math.exact_sum(evidence)
-  mean = (total / total_share).ldexp(exponent)
-  standard_error = error_of_weighted_mean(shares, terms).map(error => error.ldexp(exponent))
-  normalized_mean = (total / total_evidence).ldexp(exponent)
-  if not mean.is_finite() or not normalized_mean.is_finite() { fail ScoreError.not_finite }
-  if standard_error is some(error) and not error.is_finite() { fail ScoreError.not_finite }
+  error = error_of_weighted_mean(shares, scored.weighted_rewards)
 
   // The decisions that agree with the policy may all be far staler than the rest.
   _ = scaling.rescale(edit evidence)
   Score {
-    mean,
-    standard_error,
-    normalized_mean,
-    decisions: plain.decisions,
+    mean: (total / total_share).ldexp(exponent),
+    standard_error: error.map(scaled => scaled.ldexp(exponent)),
+    normalized_mean: (total / total_evidence).ldexp(exponent),
+    decisions,
     effective_decisions: math.exact_sum(evidence).powi(2) / math.dot(evidence, evidence),
     average_weight: total_evidence / total_share,
   }
 }
 
-// Returns √(Σ p(term − mean)² × Q / (1 − Q)), where p is a share over their total, and Q is Σ p².
-// If one p is nearly 1, then 1 − Q and that term's deviation are tiny, and finding them by plain
-// subtraction would leave only rounding.
-fn error_of_weighted_mean(shares: [F64], terms: [F64]) -> F64? {
-  require shares.size == terms.size
+// Returns √(Σ p(wr − mean)² × Q / (1 − Q)), where wr is a weighted reward, p is a share over their
+// total, and Q is Σ p². If one p is nearly 1, then 1 − Q and that deviation are tiny, and finding
+// them by plain subtraction would leave only rounding.
+fn error_of_weighted_mean(shares: [F64], weighted_rewards: [F64]) -> F64? {
+  require shares.size == weighted_rewards.size
 
-  if terms.size < 2 { return none }
+  if weighted_rewards.size < 2 { return none }
   freshest = try shares.find_max_by(share => share)
-  offsets = terms.map(term => term - terms[freshest])
+  offsets = weighted_rewards.map(reward => reward - weighted_rewards[freshest])
   total = math.exact_sum(shares)
   mean = math.exact_dot(shares, offsets) / total
   squares = math.sum_of_pairs(shares, offsets, (share, offset) => share * (offset - mean).powi(2))
