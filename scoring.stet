@@ -115,9 +115,25 @@ fn weight(entry: Decision, tickets: Int, total: Int) -> F64 {
   F64(i128(tickets) * entry.lottery.total) / F64(i128(total) * entry.lottery.tickets[entry.chosen])
 }
 
+// What's proved of every score that's given.
+internal spec fn is_sound(score: Score, log: [Decision], unreported: Unreported) -> Bool {
+  is_finite(score) and counts_decisions(score, log, unreported)
+}
+
+// What's only tested of every score, since the prover can't see into the sums. It's claimed of each
+// public call, and not of `summarize`, whose test would make up weights that no log could have.
+internal spec fn has_sound_weight(score: Score) -> Bool {
+  0.0 <= score.average_weight < F64.infinity()
+}
+
+// Whether a reward is missing, and the caller hasn't said what to do about that.
+internal spec fn lacks_reward(log: [Decision], unreported: Unreported) -> Bool {
+  unreported is :refuse and log.any(entry => entry.reward is none)
+}
+
 // Whether a score counts every decision, unless the caller asked to skip those with no reward, and
 // hasn't made up a reward unasked.
-internal spec fn counts_decisions(score: Score, log: [Decision], unreported: Unreported) -> Bool {
+spec fn counts_decisions(score: Score, log: [Decision], unreported: Unreported) -> Bool {
   rewarded = log.count(entry => entry.reward is not none)
   match unreported {
     :refuse => score.decisions == rewarded == log.size
@@ -127,7 +143,7 @@ internal spec fn counts_decisions(score: Score, log: [Decision], unreported: Unr
 }
 
 // Whether both means and the error are finite.
-internal spec fn is_finite(score: Score) -> Bool {
+spec fn is_finite(score: Score) -> Bool {
   score.mean.is_finite()
     and score.normalized_mean.is_finite()
     and (score.standard_error else 0.0).is_finite()
@@ -136,9 +152,8 @@ internal spec fn is_finite(score: Score) -> Bool {
 internal fn summarize(log: [Decision], all_weights: [F64], unreported: Unreported) -> Score {
   proved require all_weights.size == log.size
   claim succeeds or fails :no_reward(_) or fails :no_evidence or fails :not_finite
-  claim if succeeds { counts_decisions(result, log, unreported) }
-  claim if succeeds { is_finite(result) }
-  claim (fails :no_reward(_)) == (unreported is :refuse and log.any(entry => entry.reward is none))
+  claim if succeeds { is_sound(result, log, unreported) }
+  claim (fails :no_reward(_)) == lacks_reward(log, unreported)
 
   scored = gather(log, all_weights, unreported)
   scored.check_evidence()
@@ -156,9 +171,8 @@ internal fn summarize_recent(
 ) -> Score {
   proved require all_weights.size == log.size and freshness.size == log.size
   claim succeeds or fails :no_reward(_) or fails :no_evidence or fails :not_finite
-  claim if succeeds { counts_decisions(result, log, unreported) }
-  claim if succeeds { is_finite(result) }
-  claim (fails :no_reward(_)) == (unreported is :refuse and log.any(entry => entry.reward is none))
+  claim if succeeds { is_sound(result, log, unreported) }
+  claim (fails :no_reward(_)) == lacks_reward(log, unreported)
 
   scored = gather(log, all_weights, unreported)
   (fresh, shares) = scored.without_stale(of_scored(log, freshness, unreported))
@@ -183,7 +197,7 @@ fn gather(log: [Decision], all_weights: [F64], unreported: Unreported) -> Scored
   }
 
   claim succeeds or fails :no_reward(_)
-  claim fails == (unreported is :refuse and log.any(entry => entry.reward is none))
+  claim fails == lacks_reward(log, unreported)
 
   var weights = with_room(log.size), weighted_rewards = with_room(log.size)
   for at, entry in log {
@@ -274,8 +288,7 @@ fn error_of_mean(weighted_rewards: [F64], mean: F64) -> F64? {
   if weighted_rewards.size < 2 { return none }
 
   // Squares of the deviations themselves could underflow or overflow, so they're measured in a unit
-  // near the largest. `scaling.rescale` would need them in a list of their own, which they never
-  // are.
+  // near the largest. `scaling.rescale` would be slower, since it needs a list of them to edit.
   var largest = 0.0
   for reward in weighted_rewards { largest = max(largest, (reward - mean).abs()) }
   unit = scaling.unit_near(largest)

@@ -24,12 +24,9 @@ pub fn score<E>(
     }
   }
 
-  claim if succeeds { scoring.is_finite(result) }
-  tested claim if succeeds { 0.0 <= result.average_weight < F64.infinity() }
-  claim if succeeds { scoring.counts_decisions(result, log, unreported) }
-  claim if fails :no_reward(_) {
-    unreported is :refuse and log.any(entry => entry.reward is none)
-  }
+  claim if fails :no_reward(_) { scoring.lacks_reward(log, unreported) }
+  claim if succeeds { scoring.is_sound(result, log, unreported) }
+  tested claim if succeeds { scoring.has_sound_weight(result) }
 
   weights = scoring.weigh_picks(log, log.map(entry => policy(entry.situation, entry.options)))
   scoring.summarize(log, weights, unreported)
@@ -53,12 +50,9 @@ pub fn score_random<E>(
     }
   }
 
-  claim if succeeds { scoring.is_finite(result) }
-  tested claim if succeeds { 0.0 <= result.average_weight < F64.infinity() }
-  claim if succeeds { scoring.counts_decisions(result, log, unreported) }
-  claim if fails :no_reward(_) {
-    unreported is :refuse and log.any(entry => entry.reward is none)
-  }
+  claim if fails :no_reward(_) { scoring.lacks_reward(log, unreported) }
+  claim if succeeds { scoring.is_sound(result, log, unreported) }
+  tested claim if succeeds { scoring.has_sound_weight(result) }
 
   weights = scoring.weigh_lotteries(log, log.map(entry => policy(entry.situation, entry.options)))
   scoring.summarize(log, weights, unreported)
@@ -86,12 +80,9 @@ pub fn Bandit.score_recent<E>(
     }
   }
 
-  claim if succeeds { scoring.is_finite(result) }
-  tested claim if succeeds { 0.0 <= result.average_weight < F64.infinity() }
-  claim if succeeds { scoring.counts_decisions(result, @log, unreported) }
-  claim if fails :no_reward(_) {
-    unreported is :refuse and @log.any(entry => entry.reward is none)
-  }
+  claim if fails :no_reward(_) { scoring.lacks_reward(@log, unreported) }
+  claim if succeeds { scoring.is_sound(result, @log, unreported) }
+  tested claim if succeeds { scoring.has_sound_weight(result) }
 
   weights = scoring.weigh_picks(@log, @log.map(entry => policy(entry.situation, entry.options)))
   scoring.summarize_recent(@log, weights, @all_freshness(), unreported)
@@ -115,12 +106,9 @@ pub fn Bandit.score_recent_random<E>(
     }
   }
 
-  claim if succeeds { scoring.is_finite(result) }
-  tested claim if succeeds { 0.0 <= result.average_weight < F64.infinity() }
-  claim if succeeds { scoring.counts_decisions(result, @log, unreported) }
-  claim if fails :no_reward(_) {
-    unreported is :refuse and @log.any(entry => entry.reward is none)
-  }
+  claim if fails :no_reward(_) { scoring.lacks_reward(@log, unreported) }
+  claim if succeeds { scoring.is_sound(result, @log, unreported) }
+  tested claim if succeeds { scoring.has_sound_weight(result) }
 
   weights = scoring.weigh_lotteries(@log, @log.map(entry => policy(entry.situation, entry.options)))
   scoring.summarize_recent(@log, weights, @all_freshness(), unreported)
